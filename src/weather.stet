@@ -26,6 +26,9 @@ pub table Weather | noun: Str       | water: Strength | warmth: Strength | harm:
   muttering_fog   | "muttering fog" | 1               | 0                | 0
 }
 
+// Rough weather is kept on a high shelf of its own.
+pub fn Weather.is_rough(self) -> Bool { @harm > 0 }
+
 // How an egg misbehaves, if it does.
 pub type Habit =
   | steady
