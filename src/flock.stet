@@ -6,10 +6,13 @@ import ./weather { Habit, Strain, Traits, Weather }
 // The first hens are purebred, and come first in the register. The first cock follows them.
 pub const first_hens: List<Strain> = [:drizzle, :sun, :gale, :thunder, :fog, :snow]
 
-const laying_percent = 42
+const laying_percent = 75
 
-// What barley can't do without.
-pub type Need = water | warmth
+// A hen who sees this many eggs of her kind unspent takes offence, and stops laying.
+const glut = 4
+
+// What barley can't do without. Keepers see to warmth first, since some warm weather is wet too.
+pub type Need = warmth | water
 
 pub fn Need.met_by(self, weather: Weather) -> Int {
   match self {
@@ -17,6 +20,9 @@ pub fn Need.met_by(self, weather: Weather) -> Int {
     :warmth => weather.warmth
   }
 }
+
+// Fog and snow are damp, but no valley could live on them.
+pub fn Need.is_well_met_by(self, weather: Weather) -> Bool { @met_by(weather) >= 2 }
 
 data Perch { bird: BirdId, last_year: Int }
 pub type Flock { perches: List<Perch> }
@@ -28,7 +34,7 @@ pub fn founders(edit rng: random.Rng) -> List<Chick> {
     chicks.push(Chick { sex: :hen, traits: purebred(strain, habits[at]) })
   }
 
-  strain: Strain = if rng.below(3) == 0 { :sun } else { :drizzle }
+  strain: Strain = first_hens[rng.below(3)]
   chicks + [Chick { sex: :cock, traits: purebred(strain, habits[2 + rng.below(4)]) }]
 }
 
@@ -44,22 +50,33 @@ pub fn Flock.new(book: Register, edit rng: random.Rng) -> Flock {
 }
 
 pub fn Flock.add(edit self, bird: BirdId, year: Int, edit rng: random.Rng) {
-  @perches.push(Perch { bird, last_year: year + rng.between(20, 45) })
+  @perches.push(Perch { bird, last_year: year + rng.between(25, 55) })
 }
 
 pub fn Flock.living(self, book: Register, is_wanted: fn(Bird) -> Bool) -> List<BirdId> {
   @perches.map(perch => perch.bird).filter(id => is_wanted(book.birds[id]))
 }
 
-// How much of a need one egg from each hen would meet.
+// How many hens lay for a need.
 pub fn Flock.supply(self, book: Register, need: Need) -> Int {
-  @living(book, bird => bird.sex == :hen).sum(hen => need.met_by(book.birds[hen].traits.weather()))
+  @living(book, bird => bird.sex == :hen and need.is_well_met_by(bird.traits.weather())).size
 }
 
-// Each hen may lay one egg, fathered by one of `sires`.
-pub fn Flock.lay(self, edit book: Register, sires: [BirdId], year: Int, edit rng: random.Rng) {
+// Each hen may lay one egg, fathered by one of `sires`. A Keeper who is hoarding hides the rough
+// eggs from the hens.
+pub fn Flock.lay(
+  self,
+  edit book: Register,
+  sires: [BirdId],
+  is_hoarding: Bool,
+  year: Int,
+  edit rng: random.Rng,
+) {
   for dam in @living(book, bird => bird.sex == :hen) {
-    if rng.below(100) >= laying_percent { continue }
+    weather = book.birds[dam].traits.weather()
+    is_hidden = is_hoarding and weather.is_rough()
+    is_offended = not is_hidden and book.shelved(egg => egg.weather == weather).size >= glut
+    if is_offended or rng.below(100) >= laying_percent { continue }
     sire = rng.choice(sires) else panic("the last cock never dies")
     _ = book.lay(dam, sire, year, edit rng)
   }
@@ -82,8 +99,7 @@ pub fn Flock.bury(edit self, book: Register, year: Int) -> List<BirdId> {
 fn Flock.is_indispensable(self, book: Register, id: BirdId) -> Bool {
   if book.birds[id].sex == :cock { return @living(book, bird => bird.sex == :cock).size == 1 }
 
-  Need.all.any(need => {
-    share = need.met_by(book.birds[id].traits.weather())
-    share > 0 and share == @supply(book, need)
-  })
+  Need.all.any(
+    need => need.is_well_met_by(book.birds[id].traits.weather()) and @supply(book, need) == 1
+  )
 }

@@ -15,7 +15,7 @@ test "only living hens lay" (seed: Int) {
   var flock = Flock.new(book, edit rng)
   dead = flock.bury(book, 100)
   sires = flock.living(book, bird => bird.sex == :cock)
-  for year in 101..150 { flock.lay(edit book, sires, year, edit rng) }
+  for year in 101..150 { flock.lay(edit book, sires, false, year, edit rng) }
 
   expect not book.eggs.is_empty()
   expect book.eggs.all(egg => not dead.has(egg.dam))

@@ -3,8 +3,8 @@ import ./register { Storm }
 
 pub const sheaves_eaten = 2
 pub const best_harvest = 4
-const granary_size = 4
-const harm_withstood = 2
+const granary_size = 6
+pub const harm_withstood = 2
 const harm_to_wreck_granary = 12
 const ruinous_excess = 4
 

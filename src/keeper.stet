@@ -5,28 +5,46 @@ import ./harvest
 import ./register { BirdId, Egg, EggId, Register }
 import ./weather { Strain, Weather }
 
-const coop_size = 8
+const coop_size = 10
 
 // Every Keeper of a house has its temper. A cautious house breeds thunder and hoards it, a curious
 // one tries crosses, a lavish one spends, and a fond one dotes on children and speckled birds.
-// `shelf_size` is how many eggs it keeps before it spends them on ceremonies.
-pub table Temper | shelf_size: Int | indulgence_percent: Int {
-  cautious       | 16              | 2
-  curious        | 12              | 4
-  lavish         | 5               | 10
-  fond           | 12              | 25
+// `reserve` is how many eggs of each kind it holds back from ceremonies.
+pub table Temper | favourite: Strain | hoards: Bool | reserve: Int | indulgence_percent: Int {
+  cautious       | :thunder          | true         | 4            | 5
+  curious        | :gale             | false        | 3            | 10
+  lavish         | :fog              | false        | 2            | 20
+  fond           | :snow             | false        | 3            | 30
+}
+
+// Once the snow is gone, every house but a cautious one wants it back.
+fn favourite(temper: Temper, book: Register) -> Strain {
+  is_snow_gone = book.shelved(egg => egg.weather == :snow).is_empty()
+  if is_snow_gone and temper != :cautious { :snow } else { temper.favourite }
+}
+
+// The strain that the Keeper is breeding for: the house's favourite until there's plenty of it, and
+// then whichever of those on the shelf is nearest to dying out.
+fn fancy(temper: Temper, book: Register, flock: Flock) -> Strain? {
+  on_shelf = Strain.all.filter(strain => not eggs_with(strain, book).is_empty())
+  on_shelf.min_by(strain => {
+    carriers = flock.living(book, bird => bird.traits.carries(strain)).size
+    if strain == favourite(temper, book) { carriers - 4 } else { carriers }
+  })
+}
+
+// The eggs whose mothers carry a strain. Nobody dares to hatch the last of the snow.
+fn eggs_with(strain: Strain, book: Register) -> List<EggId> {
+  has_spare_snow = book.shelved(egg => egg.weather == :snow).size > 1
+  book.shelved(egg => {
+    book.birds[egg.dam].traits.carries(strain) and (egg.weather != :snow or has_spare_snow)
+  })
 }
 
 // The cocks that are let in with the hens.
 pub fn choose_sires(temper: Temper, book: Register, flock: Flock) -> List<BirdId> {
   cocks = flock.living(book, bird => bird.sex == :cock)
-  favourite: Strain = match temper {
-    :cautious => :thunder
-    :fond | :lavish => :snow
-    :curious => return cocks
-  }
-
-  favoured = cocks.filter(cock => book.birds[cock].traits.carries(favourite))
+  favoured = cocks.filter(cock => book.birds[cock].traits.carries(favourite(temper, book)))
   if favoured.is_empty() { cocks } else { favoured }
 }
 
@@ -45,32 +63,14 @@ pub fn choose_to_hatch(
     :warmth
   }
 
-  is_short = flock.supply(book, need) < 5
-  if hens >= coop_size + (if is_short { 2 } else { 0 }) { return none }
+  is_short = flock.supply(book, need) < 3
+  if hens >= coop_size + (if is_short { 4 } else { 0 }) { return none }
 
-  if not is_short and rng.below(3) > 0 {
-    if rng.choice(fancied(temper, book, flock)) is some(egg) { return egg }
+  if not is_short and fancy(temper, book, flock) is some(strain) {
+    return rng.choice(eggs_with(strain, book))
   }
 
-  rng.choice(book.shelved(egg => need.met_by(egg.weather) > 0 and egg.weather != :snow))
-}
-
-// The eggs that a Keeper would like to hatch, when the barley is provided for.
-fn fancied(temper: Temper, book: Register, flock: Flock) -> List<EggId> {
-  snow = book.shelved(egg => egg.weather == :snow)
-  if snow.size > 1 and flock.living(book, bird => bird.traits.is_speckled()).size < 3 {
-    return snow
-  }
-
-  match temper {
-    :cautious => book.shelved(egg => book.birds[egg.dam].traits.carries(:thunder))
-    :curious => book.shelved(egg => {
-      dam = book.birds[egg.dam].traits
-      dam.carries(:gale) or dam.carries(:fog)
-    })
-    :fond | :lavish =>
-      book.shelved(egg => egg.weather != :snow and book.birds[egg.dam].traits.is_speckled())
-  }
+  rng.choice(book.shelved(egg => need.is_well_met_by(egg.weather)))
 }
 
 // Enough eggs for the harvest that the Keeper wants, if the shelf has them and they all behave.
@@ -83,23 +83,29 @@ pub fn choose_for_fields(temper: Temper, book: Register, stores: Int) -> List<Eg
   for need in Need.all {
     for id in mildest_first {
       if chosen.sum(egg => need.met_by(book.eggs[egg].weather)) >= wanted { break }
-      if need.met_by(book.eggs[id].weather) > 0 { chosen.push_unique(id) }
+      weather = book.eggs[id].weather
+      harm = chosen.sum(egg => book.eggs[egg].weather.harm) + weather.harm
+      if need.met_by(weather) > 0 and harm <= harvest.harm_withstood { chosen.push_unique(id) }
     }
   }
 
   chosen
 }
 
-// An egg of the kind that the shelf has most of, if there's one to spare.
-pub fn choose_for_ceremony(temper: Temper, book: Register) -> EggId? {
-  spendable = book.shelved(egg => not (temper == :cautious and egg.weather.is_rough()))
-  if spendable.size <= temper.shelf_size { return none }
-
+// An egg of the kind that the shelf has most of, if there's one to spare and the barley can stand
+// it. Snow is so popular that it's spent down to the last egg.
+pub fn choose_for_ceremony(temper: Temper, book: Register, year: Int) -> EggId? {
   var counts = Map<Weather, Int>()
-  for id in spendable { counts.increment(book.eggs[id].weather) }
-  spendable
-    .filter(id => counts[book.eggs[id].weather] > 1)
-    .max_by(id => counts[book.eggs[id].weather])
+  for id in book.shelved(_ => true) { counts.increment(book.eggs[id].weather) }
+
+  harm_so_far = harvest.exposure_to(book.storms_in(year)).harm
+  spare = book.shelved(egg => {
+    counts[egg.weather] > (if egg.weather == :snow { 1 } else { temper.reserve })
+      and not (temper.hoards and egg.weather.is_rough())
+      and harm_so_far + egg.weather.harm <= harvest.harm_withstood
+  })
+
+  spare.max_by(id => counts[book.eggs[id].weather])
 }
 
 // The last snow egg, if there's just one and no hen to lay another.

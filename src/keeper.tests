@@ -12,14 +12,14 @@ fn valley_with(layers: [Strain]) -> (Register, Flock) {
 
 test "the fields get rain and sun, and more of them when the granary is low" {
   (book, _) = valley_with([:snow, :thunder, :drizzle, :drizzle, :sun, :sun])
-  expect choose_for_fields(:fond, book, 4) == [EggId(2), EggId(4)]
-  expect choose_for_fields(:fond, book, 0) == [EggId(2), EggId(3), EggId(4), EggId(5)]
+  expect choose_for_fields(:fond, book, 4) == [EggId(4), EggId(2)]
+  expect choose_for_fields(:fond, book, 0) == [EggId(4), EggId(5), EggId(2), EggId(3)]
 }
 
 test "a cautious house hoards the thunder that a lavish one spends" {
   (book, _) = valley_with(List.filled(40, Strain.thunder))
-  expect choose_for_ceremony(:cautious, book) is none
-  expect choose_for_ceremony(:lavish, book) is not none
+  expect choose_for_ceremony(:cautious, book, 1) is none
+  expect choose_for_ceremony(:lavish, book, 1) is not none
 }
 
 test "an empty shelf leaves nothing to choose" (temper: Temper, seed: Int) {
@@ -27,7 +27,7 @@ test "an empty shelf leaves nothing to choose" (temper: Temper, seed: Int) {
   var rng = random.new(seed)
   expect choose_to_hatch(temper, book, birds, edit rng) is none
   expect choose_for_fields(temper, book, 0).is_empty()
-  expect choose_for_ceremony(temper, book) is none
+  expect choose_for_ceremony(temper, book, 1) is none
 }
 
 test "a snow egg isn't the last while its hen lives" {

@@ -113,7 +113,7 @@ pub fn Register.lay(
 
   mother = @birds[dam].traits
   chick = conceive(mother, @birds[sire].traits, edit rng)
-  habit = if rng.below(6) == 0 { mother.habit } else { Habit.steady }
+  habit = if rng.below(9) == 0 { mother.habit } else { Habit.steady }
   @eggs.push(Egg { dam, sire, laid: year, weather: mother.weather(), habit, chick, fate: :shelved })
   EggId.at(@eggs, @eggs.size - 1)
 }

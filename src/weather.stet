@@ -14,7 +14,7 @@ pub table Weather | noun: Str       | water: Strength | warmth: Strength | harm:
   thunder         | "thunder"       | 0               | 0                | 1
   fog             | "fog"           | 1               | 0                | 0
   snow            | "snow"          | 1               | 0                | 0
-  rainbow         | "rainbow"       | 1               | 1                | 0
+  rainbow         | "rainbow"       | 1               | 2                | 0
   sideways_rain   | "sideways rain" | 2               | 0                | 0
   cloudburst      | "cloudburst"    | 4               | 0                | 1
   dew             | "dew"           | 2               | 0                | 0
@@ -27,7 +27,7 @@ pub table Weather | noun: Str       | water: Strength | warmth: Strength | harm:
 }
 
 // Rough weather is kept on a high shelf of its own.
-pub fn Weather.is_rough(self) -> Bool { @harm > 0 }
+pub fn Weather.is_rough(self) -> Bool { self is :gale | :thunder | :hail }
 
 // How an egg misbehaves, if it does.
 pub type Habit =

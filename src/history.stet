@@ -1,0 +1,106 @@
+// Plays out three centuries. The chronicle is written afterward, from this record alone.
+import random
+import ./flock { Flock }
+import ./harvest { Outcome }
+import ./keeper { Temper }
+import ./register { BirdId, Ceremony, Register }
+
+pub const last_year = 300
+const first_stores = 4
+
+// A shelf with this many rough eggs on it is a hoard, and may be bumped.
+const hoard_size = 14
+
+pub type Ending = died | died_without_heir | overthrown | reigning
+
+// Houses are numbered from 0, in the order that they ruled.
+pub data Reign { house: Int, temper: Temper, first: Int, last: Int, ending: Ending }
+
+pub type History {
+  pub readonly book: Register,
+  pub readonly flock: Flock,
+  pub readonly deaths: Map<BirdId, Int> = Map(),
+  pub readonly outcomes: List<Outcome> = [],
+  pub readonly reigns: List<Reign> = [],
+}
+
+pub fn History.new(seed: Int) -> History {
+  var rng = random.stream(seed, 0)
+  book = Register.new(flock.founders(edit rng))
+  var history = History { flock: Flock.new(book, edit rng), book }
+  tempers = rng.sample(Temper.all, Temper.all.size)
+  var house = 0
+  while history.outcomes.size < last_year {
+    reign = history.play_reign(house, tempers[house % tempers.size], edit rng)
+    if reign.ending != :died { house += 1 }
+    history.reigns.push(reign)
+  }
+
+  history
+}
+
+pub fn History.outcome_in(self, year: Int) -> Outcome { @outcomes[year - 1] }
+
+// The position of the reign that includes this year.
+pub fn History.reign_in(self, year: Int) -> Int {
+  @reigns.find_where(reign => year <= reign.last) else panic("the reigns cover every year")
+}
+
+fn History.play_reign(edit self, house: Int, temper: Temper, edit rng: random.Rng) -> Reign {
+  first = @outcomes.size + 1
+  last = min(first + rng.between(26, 48), last_year)
+  for year in first..=last {
+    @play_year(year, temper, edit rng)
+    if harvest.is_overthrown(@outcomes[first - 1..]) {
+      return Reign { house, temper, first, last: year, ending: :overthrown }
+    }
+  }
+
+  forebears = @reigns.count(reign => reign.house == house)
+  ending: Ending = if last == last_year {
+    :reigning
+  } else if rng.below(4) <= 2 * forebears {
+    :died_without_heir
+  } else {
+    :died
+  }
+
+  Reign { house, temper, first, last, ending }
+}
+
+fn History.play_year(edit self, year: Int, temper: Temper, edit rng: random.Rng) {
+  sires = keeper.choose_sires(temper, @book, @flock)
+  @flock.lay(edit @book, sires, temper.hoards, year, edit rng)
+
+  // Hatching comes first, so it can take the very egg that the fields needed.
+  if keeper.choose_to_hatch(temper, @book, @flock, edit rng) is some(egg) {
+    @flock.add(@book.hatch(egg, year), year, edit rng)
+  }
+
+  stores = @outcomes.last()?.stores else first_stores
+  for egg in keeper.choose_for_fields(temper, @book, stores) { @book.crack(egg, year, :fields) }
+
+  if keeper.choose_for_ceremony(temper, @book, year) is some(egg) {
+    @book.crack(egg, year, :ceremony(Ceremony.all[rng.below(Ceremony.all.size)]))
+  }
+
+  if keeper.last_snow_egg(@book, @flock) is some(egg)
+      and rng.below(100) < temper.indulgence_percent {
+    @book.crack(egg, year, :child)
+  }
+
+  suffer_accidents(edit @book, year, edit rng)
+  @outcomes.push(harvest.outcome(stores, harvest.exposure_to(@book.storms_in(year))))
+  for bird in @flock.bury(@book, year) { @deaths[bird] = year }
+}
+
+fn suffer_accidents(edit book: Register, year: Int, edit rng: random.Rng) {
+  for egg in book.shelved(egg => egg.habit == :brittle) {
+    if rng.below(3) == 0 { book.crack(egg, year, :by_itself) }
+  }
+
+  hoard = book.shelved(egg => egg.weather.is_rough())
+  if hoard.size >= hoard_size and rng.below(12) == 0 {
+    for egg in hoard { book.crack(egg, year, :shelf_fell) }
+  }
+}
