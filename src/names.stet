@@ -1,0 +1,143 @@
+// Names for the birds and the people. They're given after the history is played, and can't alter
+// it.
+import random
+import unicode
+import ./flock
+import ./history { History }
+import ./register { BirdId, Register }
+import ./words
+
+const hen_names = """
+  Agnes Beryl Clothilde Dorcas Enid Freda Gertrude Hester Ida Jemima Lettice Marjorie Nesta Olive
+  Phyllis Queenie Rhoda Sybil Tabitha Ursula Vera Winifred Bunty Dumpling Eudoxia Gladys Hilda Mavis
+  Muriel Pudding Thomasina Zenobia Boadicea Doris Philippa Berengaria Myrtle Nutmeg Edna Peg
+  """
+
+const cock_names = """
+  Horace Clovis Gerald Pepin Nigel Tarquin Bertram Xerxes Dennis Lothar Cuthbert Hannibal Rodney
+  Alaric Clive Pompey Norman Canute Keith Ethelred
+  """
+
+const women = "Maud Edith Griselda Avice Joan Mildred Isolde Hawise Ermengarde Bertha Sidony Wilmot"
+const men = "Osric Aldous Godfrey Hob Wystan Baldwin Odo Leofric Giles Ranulf Egbert Crispin"
+
+const surnames =
+  "Thrupp Mudge Oakum Pellow Grice Quill Tarn Wimble Snell Furze Dimmock Clegg Yarrow"
+
+pub data Person { name: Text, is_woman: Bool }
+
+pub fn Person.they(self) -> Str {
+  if @is_woman { "she" } else { "he" }
+}
+
+pub fn Person.them(self) -> Str {
+  if @is_woman { "her" } else { "him" }
+}
+
+pub fn Person.their(self) -> Str {
+  if @is_woman { "her" } else { "his" }
+}
+
+pub table BadNames | message: LogLine {
+  too_many         | "the valley begins with six hens, so give at most six names"
+  blank            | "a hen's name can't be blank"
+  unprintable      | "a hen's name can't have control characters in it"
+  repeated         | "no two of the first hens can have the same name"
+}
+
+pub type Names {
+  birds: List<Text>,
+  pub readonly keepers: List<Person>,  // One for each reign.
+  pub readonly houses: List<Text>,
+}
+
+// `given` names the first hens, in the order of `flock.first_hens`.
+pub fn Names.new(history: History, seed: Int, given: [Text]) -> Names {
+  chosen = checked(given)
+  var rng = random.stream(seed, 1)
+  var female = Pool.new(women, edit rng), male = Pool.new(men, edit rng)
+  var families = Pool.new(surnames, edit rng)
+  var keepers = List<Person>(), houses = List<Text>(), taken = Set<Text>()
+  for reign in history.reigns {
+    is_woman = rng.below(2) == 0
+    name = if is_woman { female.draw() } else { male.draw() }
+    keepers.push(Person { name: numbered(name, edit taken), is_woman })
+    if reign.house == houses.size { houses.push(families.draw()) }
+  }
+
+  Names { birds: name_birds(history.book, chosen, edit rng), keepers, houses }
+}
+
+pub fn Names.bird(self, id: BirdId) -> Str { @birds[Int(id)] }
+
+fn checked(given: [Text]) -> List<Text> {
+  if given.size > flock.first_hens.size { fail BadNames.too_many }
+  if given.any(name => name.char_list().any(c => c.is_unsafe_to_print())) {
+    fail BadNames.unprintable
+  }
+
+  tidy = given.map(name => unicode.words(name).join(" "))
+  keys = tidy.map(name => unicode.name_key(name))
+  if keys.any(key => key.is_blank()) { fail BadNames.blank }
+  if Set.of(keys).size < keys.size { fail BadNames.repeated }
+  tidy
+}
+
+// A first hen's name passes to her eldest daughter, and so on down, as a crown would.
+fn name_birds(book: Register, given: [Text], edit rng: random.Rng) -> List<Text> {
+  var hens = Pool.new(hen_names, edit rng), cocks = Pool.new(cock_names, edit rng)
+  hens.remove(given)
+  cocks.remove(given)
+
+  var names = List<Text>(), taken = Set<Text>(), titles = Map<BirdId, Text>()
+  for id: BirdId, bird in book.birds {
+    var title: Text? = none
+    if bird.sex == :hen {
+      title = match bird.egg {
+        some(egg) => titles.swap_remove(book.eggs[egg].dam)
+        none => if Int(id) < given.size { given[Int(id)] } else { hens.retire() }
+      }
+    }
+
+    name = title else if bird.sex == :hen { hens.draw() } else { cocks.draw() }
+    if title is not none { titles[id] = name }
+    names.push(numbered(name, edit taken))
+  }
+
+  names
+}
+
+// Adds a regnal number if the name has been used before.
+fn numbered(name: Str, edit taken: Set<Text>) -> Text {
+  var full = "{name}", number = 1
+  while taken.has(unicode.name_key(full)) {
+    number += 1
+    full = "{name} {words.roman(number)}"
+  }
+
+  taken.add(unicode.name_key(full))
+  full
+}
+
+// Shuffled names, which come round again when they run out.
+type Pool { names: List<Text>, drawn: Int = 0 }
+
+fn Pool.new(names: Str, edit rng: random.Rng) -> Pool {
+  var pool = Pool { names: names.words().map(name => "{name}") }
+  rng.shuffle(edit pool.names)
+  pool
+}
+
+fn Pool.draw(edit self) -> Text {
+  @drawn += 1
+  @names[(@drawn - 1) % @names.size]
+}
+
+// Draws a name that won't come round again.
+fn Pool.retire(edit self) -> Text {
+  @names.pop() else panic("there are more names than first hens")
+}
+
+fn Pool.remove(edit self, names: [Text]) {
+  @names.retain(own => not names.any(name => unicode.name_key(name) == unicode.name_key(own)))
+}

@@ -1,0 +1,25 @@
+test "every bird has a name of its own, even if the given names look like the program's" (
+  seed: Int,
+) {
+  given: List<Text> = ["Agnes", "agnes II", "Horace"]
+  names = Names.new(History.new(seed), seed, given)
+  expect names.birds[..3] == given
+  expect Set.of(names.birds.map(name => name.lower_ascii())).size == names.birds.size
+}
+
+test "a first hen's name passes to her eldest daughter" (seed: Int) {
+  history = History.new(seed)
+  book = history.book
+  eldest = book.birds.find_where(bird => {
+    bird.sex == :hen and bird.egg is some(egg) and book.eggs[egg].dam == BirdId(0)
+  })
+
+  expect Names.new(history, seed, ["Mabel"]).birds.find("Mabel II") == eldest
+}
+
+expect checked(["  Old   Meg "]) == ["Old Meg"]
+expect checked(["a", "b", "c", "d", "e", "f"]).size == 6
+expect checked(["a", "b", "c", "d", "e", "f", "g"]) fails :too_many
+expect checked([" "]) fails :blank
+expect checked(["a\u{1b}[2J"]) fails :unprintable
+expect checked(["Zoë", "ZOË "]) fails :repeated
