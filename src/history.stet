@@ -16,6 +16,8 @@ pub type Ending = died | died_without_heir | overthrown | reigning
 // Houses are numbered from 0, in the order that they ruled.
 pub data Reign { house: Int, temper: Temper, first: Int, last: Int, ending: Ending }
 
+pub fn Reign.includes(self, year: Int) -> Bool { @first <= year <= @last }
+
 pub type History {
   pub readonly book: Register,
   pub readonly flock: Flock,
@@ -43,7 +45,7 @@ pub fn History.outcome_in(self, year: Int) -> Outcome { @outcomes[year - 1] }
 
 // The position of the reign that includes this year.
 pub fn History.reign_in(self, year: Int) -> Int {
-  @reigns.find_where(reign => year <= reign.last) else panic("the reigns cover every year")
+  @reigns.find_where(reign => reign.includes(year)) else panic("the reigns cover every year")
 }
 
 fn History.play_reign(edit self, house: Int, temper: Temper, edit rng: random.Rng) -> Reign {

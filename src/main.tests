@@ -1,0 +1,29 @@
+import server/scenarios { CommandResult, read_file, run_command }
+
+fn with_tool(scene: fn()) { scenarios.run(main, autostart: false, scene) }
+
+test "prints the chronicle, or saves the same one" with scenarios {
+  with_tool(() => {
+    printed = run_command("-7 Mabel Dot")
+    expect printed.exit_code == 0 and printed.stderr == ""
+    expect printed.stdout.contains("Mabel laid drizzle, Dot sunshine,")
+    expect run_command("-7 Mabel Dot --out annals.txt") == CommandResult {}
+    expect read_file("annals.txt") == printed.stdout
+  })
+}
+
+test "says what's wrong, and prints no chronicle" with scenarios {
+  with_tool(() => {
+    for arguments in ["", "barley", "99999999999999999999", "1 a b c d e f g"] {
+      expect run_command(arguments) is CommandResult { exit_code: 2, stdout: "", .. }
+    }
+
+    expect run_command("1 Dot dot") == CommandResult {
+      exit_code: 2,
+      stderr: "annals: no two of the first hens can have the same name\n",
+    }
+
+    expect run_command("1 --out missing/annals.txt")
+      is CommandResult { exit_code: 1, stdout: "", .. }
+  })
+}

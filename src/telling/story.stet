@@ -1,0 +1,44 @@
+// What the chronicler works from.
+import /src/history { History }
+import /src/names { Names, Person }
+import /src/register { BirdId, Storm }
+import /src/weather { Weather }
+import /src/words
+
+// The next village, which gets its weather from the sky and the blame for most things.
+pub const neighbours = "Nether Sopping"
+
+pub data Story { history: History, names: Names }
+
+pub fn Story.new(seed: Int, hen_names: [Text]) -> Story {
+  played = History.new(seed)
+  Story { names: Names.new(played, seed, hen_names), history: played }
+}
+
+pub fn Story.bird(self, id: BirdId) -> Str { @names.bird(id) }
+
+pub fn Story.keeper_in(self, year: Int) -> Person { @names.keepers[@history.reign_in(year)] }
+
+// The chronicler is related to the first house that was overthrown, and won't hear a word against
+// it.
+pub fn Story.kindred_house(self) -> Int {
+  @history.reigns.first_where(reign => reign.ending == :overthrown)?.house else 0
+}
+
+pub fn Story.is_kin_ruling(self, year: Int) -> Bool {
+  @history.reigns[@history.reign_in(year)].house == @kindred_house()
+}
+
+// As in "twelve eggs of thunder and one of hail".
+pub fn tally(storms: [Storm]) -> Text {
+  var counts = Map<Weather, Int>()
+  for storm in storms { counts.increment(storm.weather) }
+
+  var parts = List<Text>()
+  for at, entry in counts.entry_list().sorted_by(entry => -entry.value) {
+    amount = if at == 0 { words.counted(entry.value, "egg") } else { words.number(entry.value) }
+    parts.push("{amount} of {entry.key.noun}")
+  }
+
+  words.listed(parts)
+}

@@ -1,0 +1,28 @@
+// Chooses among ways of saying a thing, so that no joke is told twice in one chronicle.
+import random
+
+// Each topic always comes with the same number of wordings.
+pub type Voice { rng: random.Rng, unused: Map<Text, List<Int>> = Map() }
+
+pub fn Voice.new(seed: Int) -> Voice { Voice { rng: random.stream(seed, 2) } }
+
+// For what can go unsaid. It's empty once every wording has been used.
+pub fn Voice.remark(edit self, topic: Str, wordings: [Text]) -> Text {
+  if not @unused.has(topic) {
+    @unused[topic] = @rng.sample(List.filled_by(wordings.size, at => at), wordings.size)
+  }
+
+  if @unused[topic].pop() is some(at) { wordings[at] } else { "" }
+}
+
+// For what has to be said. It repeats a wording only when it has used them all.
+pub fn Voice.phrase(edit self, topic: Str, wordings: [Text]) -> Text {
+  if @unused.get(topic) is some([]) { _ = @unused.swap_remove(topic) }
+  @remark(topic, wordings)
+}
+
+test "remarks run out, and phrases come round again" (seed: Int) {
+  var voice = Voice.new(seed)
+  expect List.filled_by(3, _ => voice.remark("r", ["a", "b"])).sorted() == ["", "a", "b"]
+  expect List.filled_by(4, _ => voice.phrase("p", ["a", "b"])).sorted() == ["a", "a", "b", "b"]
+}
