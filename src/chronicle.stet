@@ -1,6 +1,8 @@
 // Puts the chronicle together, with a chapter for each reign.
-import ./page
+import ./page { Block }
+import ./telling/breeds
 import ./telling/frame
+import ./telling/passage { Passage }
 import ./telling/reigns
 import ./telling/story { Story }
 import ./telling/voice { Voice }
@@ -8,12 +10,19 @@ import ./telling/voice { Voice }
 pub fn write(seed: Int, hen_names: [Text]) -> Text {
   story = Story.new(seed, hen_names)
   var voice = Voice.new(seed)
+  passages = breeds.passages(story, seed, edit voice)
+  page.render(assemble(story, seed, passages, voice))
+}
+
+fn assemble(story: Story, seed: Int, passages: [Passage], take voice: Voice) -> List<Block> {
+  in_order = passages.sorted_by(entry => entry.year)
   var blocks = frame.prologue(story, seed, edit voice)
   for at, heading in reigns.headings(story) {
     blocks.push(heading)
     blocks.push(:paragraph(reigns.accession(story, at, edit voice)))
+    blocks += passage.dated(in_order.filter(entry => story.history.reigns[at].includes(entry.year)))
     blocks.push(:paragraph(reigns.ending(story, at, edit voice)))
   }
 
-  page.render(blocks + frame.epilogue(story, edit voice))
+  blocks + frame.epilogue(story, edit voice)
 }

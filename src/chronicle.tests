@@ -1,0 +1,32 @@
+// These tests read the finished text, and check it against the history.
+import ./history { History }
+import ./weather { Weather }
+
+// The text on one line, without the sides of its boxes.
+fn flattened(text: Str) -> Text {
+  text.words().filter(word => word != "|" and not word.starts_with("+--")).join(" ")
+}
+
+test "each new breed has one notice, and no other breed has any" (seed: Int) {
+  birds = History.new(seed).book.birds
+  text = write(seed, [])
+  for weather in Weather.all {
+    is_new = birds.first_where(bird => bird.lays(weather)) is some(first) and first.born > 0
+    expect text.count("|  Lays {weather.noun}.") == if is_new { 1 } else { 0 }
+  }
+}
+
+test "every reign and every overthrow is told" (seed: Int) {
+  all_reigns = History.new(seed).reigns
+  text = flattened(write(seed, []))
+  for reign in all_reigns {
+    expect text.contains(
+      if reign.first == reign.last {
+        "Keeper in {reign.first} "
+      } else {
+        "Keeper from {reign.first} to {reign.last} "
+      }
+    )
+    expect text.contains("In the famine of {reign.last} ") == (reign.ending == :overthrown)
+  }
+}

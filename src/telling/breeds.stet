@@ -1,0 +1,141 @@
+// New breeds: the notice that announces each, and what became of its promise.
+import random
+import /src/page { Block }
+import /src/register { BirdId, Register, Storm }
+import /src/weather { Weather }
+import ./catalogue { Entry, Promise }
+import ./passage { Passage }
+import ./story { Story, neighbours }
+import ./voice { Voice }
+
+pub fn passages(story: Story, seed: Int, edit voice: Voice) -> List<Passage> {
+  book = story.history.book
+  var rng = random.stream(seed, 3), seen = Set<Weather>(), told = List<Passage>()
+  for id: BirdId, hen in book.birds {
+    weather = hen.traits.weather()
+    if hen.sex != :hen or seen.has(weather) { continue }
+    seen.add(weather)
+    entry = catalogue.entry(weather) else continue
+
+    // The seedsman has seen the hen, and knows which fault to deny.
+    promise = Promise.all.first_where(each => each.broken_by == hen.traits.habit)
+      else Promise.all[rng.below(Promise.all.size)]
+    title = voice.phrase("{weather.name} title", entry.titles)
+    var after: List<Block> = [notice(weather, title, entry, promise, edit voice)]
+    if disproof(book, weather, promise) is some(storm) {
+      told.push(Passage {
+        year: storm.year,
+        importance: :great,
+        text: disgrace(storm, title, promise, edit voice),
+      })
+    } else if book.storms.any(storm => storm.weather == weather) {
+      after += vindication(edit voice)
+    }
+
+    told.push(Passage {
+      year: hen.born,
+      importance: :essential,
+      text: birth(story, id, edit voice),
+      after,
+    })
+  }
+
+  told
+}
+
+fn birth(story: Story, id: BirdId, edit voice: Voice) -> Text {
+  book = story.history.book
+  hen = book.birds[id]
+  egg = book.eggs[hen.egg else panic("no founder is of a new breed")]
+  name = story.bird(id)
+  hers = "the {hen.traits.from_dam.name} of {story.bird(egg.dam)}"
+  his = "the {hen.traits.from_sire.name} of {story.bird(egg.sire)}"
+  voice.phrase("birth", [
+    "there was hatched {name}, in whom {hers} was crossed with {his}.",
+    "{hers} and {his} were united in the person of {name}.",
+    "the Keeper spared an egg of {egg.weather.noun}, and got {name}, heiress to {hers} and {his}.",
+    "{name} came forth, bearing {hers} and {his}, and the seedsman was sent for.",
+    "the bells were rung for {name}, who joined {hers} to {his}.",
+  ])
+}
+
+fn notice(
+  weather: Weather,
+  title: Str,
+  entry: Entry,
+  promise: Promise,
+  edit voice: Voice,
+) -> Block {
+  :notice(
+    ["THE {title.upper_ascii()}"],
+    [
+      "Lays {weather.noun}. {voice.phrase("{weather.name} boast", entry.boasts)}",
+      "HABIT: {promise.word}. {voice.remark("{promise.name} flourish", catalogue.flourishes(promise))}",
+      "TO USE: {voice.phrase("{weather.name} directions", entry.directions)}",
+    ],
+  )
+}
+
+// The first storm that was seen to break the promise. In a falling hoard, nobody could tell.
+fn disproof(book: Register, weather: Weather, promise: Promise) -> Storm? {
+  book.storms.first_where(storm => {
+    storm.weather == weather
+      and storm.habit == promise.broken_by
+      and if promise == :keeping {
+        storm.occasion == :by_itself
+      } else {
+        storm.occasion != :shelf_fell
+      }
+  })
+}
+
+fn disgrace(storm: Storm, title: Str, promise: Promise, edit voice: Voice) -> Text {
+  weather = "the {storm.weather.noun} of the {title}"
+  deed = voice.phrase("{promise.name} broken", match promise {
+    :punctual => [
+      "{weather}, cracked in April, arrived in November and offered no explanation.",
+      "{weather} missed the harvest altogether, and came during the carols.",
+      "the valley stood a week in its best clothes awaiting {weather}. It came at Christmas.",
+    ]
+    :gentle => [
+      "{weather} took the door off the church.",
+      "{weather} knocked down a bullock, and waited for it to get up.",
+      "it took six men to get {weather} off the sexton.",
+    ]
+    :keeping => [
+      "{weather} went off on the shelf, untouched, at four in the morning.",
+      "{weather} broke out of its shell on being looked at.",
+      "somebody coughed in the next room, and released {weather}.",
+    ]
+    :loyal => [
+      "{weather} went straight over the hill to {neighbours}, where it was not appreciated.",
+      "{weather} was last seen on the coast road.",
+      "{weather} followed a pedlar out of the valley.",
+    ]
+    :outdoor => [
+      "{weather} ignored the fields and settled in the Keeper's bedroom.",
+      "{weather} attended evensong.",
+      "{weather} got into the dairy, and could not be coaxed out.",
+    ]
+  })
+
+  comment = voice.remark("seedsman", [
+    "The seedsman blamed the soil.",
+    "I have it before me.",
+    "The seedsman was not at home.",
+    "No money was returned.",
+    "It has since been reprinted, unaltered.",
+  ])
+
+  "{deed} \"{promise.word},\" says the notice. {comment}"
+}
+
+fn vindication(edit voice: Voice) -> List<Block> {
+  text = voice.remark("vindication", [
+    "The promise has held to this day, and the seedsman cannot account for it.",
+    "I have searched the rolls for anything against this breed, and resent the time.",
+    "Its habit proved to be as stated. There was an inquiry.",
+  ])
+
+  if text.is_empty() { [] } else { [:paragraph(text)] }
+}

@@ -1,0 +1,33 @@
+import /src/page { Block }
+import /src/words
+
+// When there isn't room for everything, the later of these are left out first.
+pub type Importance = essential | great | notable | minor
+
+// One dated entry. Its text follows a date such as "In 45", and `after` follows its paragraph.
+pub data Passage { year: Int, importance: Importance, text: Text, after: List<Block> = [] }
+
+// Lays out passages that are in order of year.
+pub fn dated(passages: [Passage]) -> List<Block> {
+  var blocks = List<Block>(), previous: Int? = none
+  for passage in passages {
+    blocks.push(:paragraph("{date(passage.year, previous)} {passage.text}"))
+    blocks += passage.after
+    previous = passage.year
+  }
+
+  blocks
+}
+
+fn date(year: Int, previous: Int?) -> Text {
+  gap = year - (previous else return "In {year}")
+  match gap {
+    0 => "That same year"
+    1 => "The next year"
+    2..=4 => "{words.capitalized(words.number(gap))} years later"
+    else => "In {year}"
+  }
+}
+
+expect date(9, none) == "In 9" and date(9, 4) == "In 9"
+expect date(9, 9) == "That same year" and date(9, 6) == "Three years later"
