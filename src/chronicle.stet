@@ -1,6 +1,7 @@
 // Puts the chronicle together, with a chapter for each reign.
 import ./page { Block }
 import ./telling/breeds
+import ./telling/calamities
 import ./telling/frame
 import ./telling/passage { Passage }
 import ./telling/reigns
@@ -10,7 +11,7 @@ import ./telling/voice { Voice }
 pub fn write(seed: Int, hen_names: [Text]) -> Text {
   story = Story.new(seed, hen_names)
   var voice = Voice.new(seed)
-  passages = breeds.passages(story, seed, edit voice)
+  passages = breeds.passages(story, seed, edit voice) + calamities.passages(story, edit voice)
   page.render(assemble(story, seed, passages, voice))
 }
 

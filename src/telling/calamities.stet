@@ -1,0 +1,126 @@
+// Famines and fallen hoards, each traced to the eggs that caused it.
+import /src/flock { Need }
+import /src/harvest
+import /src/register { Storm }
+import ./passage { Passage }
+import ./story { Story, neighbours, tally }
+import ./voice { Voice }
+
+// Tells of every fallen hoard, the first famine of each reign, and any famine that ends one.
+pub fn passages(story: Story, edit voice: Voice) -> List<Passage> {
+  var told = List<Passage>()
+  for reign in story.history.reigns {
+    var has_starved = false
+    for year in reign.first..=reign.last {
+      fallen = story.history.book.storms_in(year).filter(storm => storm.occasion == :shelf_fell)
+      is_famine = story.history.outcome_in(year).is_famine
+      if not fallen.is_empty() {
+        told.push(Passage { year, importance: :great, text: bump(story, year, fallen, edit voice) })
+      } else if year == reign.last and reign.ending == :overthrown {
+        told.push(Passage { year, importance: :great, text: famine(story, year, edit voice) })
+      } else if is_famine and not has_starved {
+        told.push(Passage { year, importance: :minor, text: famine(story, year, edit voice) })
+      }
+
+      if is_famine { has_starved = true }
+    }
+  }
+
+  told
+}
+
+fn bump(story: Story, year: Int, fallen: [Storm], edit voice: Voice) -> Text {
+  culprit = voice.phrase("bump", [
+    "A maid, who had been told never to dust it, saw that it needed dusting.",
+    "The Inspector of Shelves, having pronounced it sound, gave it a pat.",
+    "An under-keeper, backing respectfully out of the room, missed the door.",
+    "It was resolved to nail a warning to it.",
+  ])
+
+  aftermath = voice.remark("din", [
+    "The noise is thought to be still going on somewhere.",
+    "{neighbours} sent to ask if we had knocked.",
+    "For a generation the common greeting of the valley was \"What?\"",
+  ])
+
+  outcome = story.history.outcome_in(year)
+  damage = if outcome.is_granary_wrecked {
+    "The barley was not found, nor was the granary."
+  } else {
+    "The granary stood."
+  }
+
+  "the high shelf held {tally(fallen)}. {culprit} All went off together. {damage} {aftermath}"
+}
+
+fn famine(story: Story, year: Int, edit voice: Voice) -> Text {
+  hunger = if story.is_kin_ruling(year) {
+    voice.phrase("kin's famine", [
+      "There followed what hostile writers call a famine.",
+      "The famine was slight, and many looked the better for it.",
+      "The famine was in no sense the Keeper's fault.",
+    ])
+  } else {
+    voice.phrase("famine", [
+      "In that famine they ate the thatch.",
+      "There was famine, and the hens were looked at in a new way.",
+      "There was famine, and the mice left the granary in a body.",
+      "There was famine. A committee was formed, and ate the minutes.",
+      "There was famine, and grace was said from memory.",
+      "There was famine, and {neighbours} sent turnips, with a note.",
+    ])
+  }
+
+  "{cause(story, year)} {hunger}"
+}
+
+fn cause(story: Story, year: Int) -> Text {
+  felt = story.history.book.storms_in(year).filter(harvest.reaches_fields)
+  match story.history.outcome_in(year).harvest.blight else panic("every famine has a blight") {
+    :drought => "{shortage(story, year, :water)} The barley died of thirst."
+    :gloom => "{shortage(story, year, :warmth)} The barley never ripened."
+    :flood => "the fields were given {tally(felt.filter(storm => storm.weather.water > 0))}. The barley left by the river."
+    :flattening => if felt.first_where(storm => storm.habit == :violent) is some(storm) {
+      "an egg of {storm.weather.noun} had the temper of its mother, {layer(story, storm)}, and laid the barley flat."
+    } else {
+      "{tally(felt.filter(storm => storm.weather.harm > 0))} laid the barley flat."
+    }
+  }
+}
+
+// Why the fields didn't get what they needed.
+fn shortage(story: Story, year: Int, need: Need) -> Text {
+  book = story.history.book
+  for bird in book.birds.filter(bird => bird.born == year) {
+    weather = book.eggs[bird.egg else continue].weather
+    if need.is_well_met_by(weather) {
+      prize = if bird.sex == :cock {
+        "It was a cockerel."
+      } else if bird.lays(weather) {
+        "The hen was excellent, and a year too late."
+      } else {
+        "The hen laid {bird.traits.weather().noun}, in her own good time."
+      }
+
+      return "{story.keeper_in(year).name} staked the {weather.noun} that the fields were waiting for, and hatched it. {prize}"
+    }
+  }
+
+  useful = book.storms_in(year).filter(storm => need.met_by(storm.weather) > 0)
+  for storm in useful {
+    lapse = match storm.habit {
+      :tardy => "came after the harvest"
+      :wandering => "wandered off over the hill"
+      :intrusive => "preferred the kitchen"
+      :steady | :violent | :brittle => continue
+    }
+
+    return "the {storm.weather.noun} of {layer(story, storm)}, on which all depended, {lapse}."
+  }
+
+  wanted = if need == :water { "wet" } else { "warm" }
+  if useful.is_empty() { return "nothing was cracked to {wanted} the fields." }
+  "the fields had only {tally(useful)} to {wanted} them."
+}
+
+fn layer(story: Story, storm: Storm) -> Str { story.bird(story.history.book.eggs[storm.egg].dam) }
