@@ -5,13 +5,16 @@ import ./telling/calamities
 import ./telling/frame
 import ./telling/passage { Passage }
 import ./telling/reigns
+import ./telling/snow
 import ./telling/story { Story }
 import ./telling/voice { Voice }
 
 pub fn write(seed: Int, hen_names: [Text]) -> Text {
   story = Story.new(seed, hen_names)
   var voice = Voice.new(seed)
-  passages = breeds.passages(story, seed, edit voice) + calamities.passages(story, edit voice)
+  passages = breeds.passages(story, seed, edit voice)
+    + snow.passages(story, edit voice)
+    + calamities.passages(story, edit voice)
   page.render(assemble(story, seed, passages, voice))
 }
 

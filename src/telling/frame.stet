@@ -4,6 +4,7 @@ import /src/history
 import /src/page { Block }
 import /src/register { BirdId }
 import /src/words
+import ./snow
 import ./story { Story, neighbours }
 import ./voice { Voice }
 
@@ -76,7 +77,7 @@ pub fn epilogue(story: Story, edit voice: Voice) -> List<Block> {
     :heading(["THE RECKONING"]),
     :paragraph(
       "In {history.last_year} years there were laid {words.counted(book.eggs.size, "egg")}, of which "
-        + "{cracked} were cracked and {hatched} hatched, leaving {waiting} on the shelf. We have had {famines} of famine."
+        + "{cracked} were cracked and {hatched} hatched, leaving {waiting} on the shelf. We have had {famines} of famine. {snow.prospects(story)}"
     ),
     :paragraph(farewell),
   ]

@@ -1,0 +1,111 @@
+// How the snow was lost, and how it came back if it did.
+import /src/harvest
+import /src/register { BirdId, Register, Storm }
+import /src/words
+import ./passage { Passage }
+import ./story { Story, neighbours }
+import ./voice { Voice }
+
+const childs_age = 6
+const childs_lifespan = 96
+
+pub fn passages(story: Story, edit voice: Voice) -> List<Passage> {
+  snows = story.history.book.storms.filter(storm => storm.weather == :snow)
+  lost = snows.first_where(storm => storm.occasion == :child) else return []
+  child = voice.phrase("child", ["Tib", "Wenna", "Posy", "Linnet", "Emmot", "Annis"])
+  var told: List<Passage> = [
+    Passage { year: lost.year, importance: :essential, text: loss(story, lost, child, edit voice) },
+  ]
+
+  found = snows.first_where(storm => storm.year > lost.year and harvest.reaches_fields(storm))
+    else return told
+  told.push(Passage {
+    year: found.year,
+    importance: :essential,
+    text: recovery(story, lost, found, child),
+  })
+
+  if snows.first_where(storm => storm.year > found.year and storm.occasion == :child)
+      is some(again) {
+    text = "the last snow egg was spent to please a child. I have checked, and am not copying the same page twice."
+    told.push(Passage { year: again.year, importance: :great, text })
+  }
+
+  told
+}
+
+fn loss(story: Story, storm: Storm, child: Str, edit voice: Voice) -> Text {
+  keeper = story.keeper_in(storm.year)
+  age = words.number(childs_age)
+  plea = voice.phrase("plea", [
+    "The miller's daughter {child}, aged {age}, was getting over a fever, and asked for nothing else.",
+    "A goose-girl named {child}, aged {age}, had been left a sledge, and brought it daily to the Keeper's door.",
+    "The Keeper's niece {child}, aged {age}, had been saving a carrot and two pieces of coal.",
+  ])
+
+  fall = match storm.habit {
+    :steady | :brittle => voice.phrase("last snow", [
+      "It lay until Thursday. She said that it was colder than she had wanted.",
+      "It fell all night without a sound. I have tried to disapprove of this.",
+      "It was the worst act of policy in these annals, and she was perfectly happy.",
+    ])
+    :tardy => "It came eight months late, and she was still at the window."
+    :violent => "They dug her out on the third day, delighted."
+    :wandering => "It fell on {neighbours}. She was held up to see."
+    :intrusive => "It fell in her bedroom, and nobody else had any."
+  }
+
+  "there was one snow egg left in the world, and no hen to lay another. {plea} {keeper.name} heard the council's excellent reasons for hatching it, and cracked it. {fall}"
+}
+
+fn recovery(story: Story, lost: Storm, found: Storm, child: Str) -> Text {
+  book = story.history.book
+  line = descent(book, book.eggs[found.egg].dam)
+  var links = List<Text>()
+  for at in 1..line.size {
+    links.push(
+      "{if book.birds[line[at - 1]].sex == :hen { "daughter" } else { "son" }} of {story.bird(line[at])}"
+    )
+  }
+
+  age = childs_age + found.year - lost.year
+  witness = if age <= childs_lifespan {
+    "{child}, who was {words.number(age)}, went out in it without her coat."
+  } else {
+    "It lay longest on the grave of {child}, who had been the child."
+  }
+
+  "an egg of {story.bird(line[0])}, a speckled hen of no reputation, was opened, and after "
+    + "{words.counted(found.year - lost.year, "year")} it snowed. She was the {links.join(", ")}, who laid "
+    + "the first snow; it had been in the family all along. {witness} My remarks on speckled hens have been taken out of context."
+}
+
+// The line by which a speckled bird's snow came down, from that bird back to the first snow hen.
+fn descent(book: Register, bird: BirdId) -> List<BirdId> {
+  egg = book.eggs[book.birds[bird].egg else return [bird]]
+  elder = [egg.dam, egg.sire]
+      .filter(parent => book.birds[parent].traits.is_speckled())
+      .min_by(parent => Int(parent))
+    else panic("a speckled bird has a speckled parent")
+  [bird] + descent(book, elder)
+}
+
+// Where the snow stands at the end of the chronicle.
+pub fn prospects(story: Story) -> Text {
+  book = story.history.book
+  flock = story.history.flock
+  if flock.living(book, bird => bird.lays(:snow)).first() is some(hen) {
+    return "{story.bird(hen)} lays snow, and I am civil to her."
+  }
+
+  if not book.shelved(egg => egg.weather == :snow).is_empty() {
+    return "There is snow on the shelf, and a child has been asking about it."
+  }
+
+  speckled = flock.living(book, bird => bird.traits.is_speckled()).size
+  if speckled == 0 {
+    return "There is no snow, and not a speckled bird left. I had expected to be more pleased."
+  }
+
+  "There is no snow. The yard contains {words.counted(speckled, "speckled bird")}, to which I attach no importance."
+}

@@ -1,0 +1,42 @@
+test "a speckled bird descends from the first snow hen, parent by parent" (seed: Int) {
+  book = Story.new(seed, []).history.book
+  for id: BirdId, bird in book.birds {
+    if not bird.traits.is_speckled() { continue }
+    line = descent(book, id)
+    founder = book.birds[line[line.size - 1]]
+    expect line[0] == id and founder.lays(:snow) and founder.born == 0
+    for at in 1..line.size {
+      egg = book.eggs[book.birds[line[at - 1]].egg else panic("only the last is a founder")]
+      expect line[at] == egg.dam or line[at] == egg.sire
+    }
+  }
+}
+
+test "the egg that pleases a child really is the last" (seed: Int) {
+  history = Story.new(seed, []).history
+  book = history.book
+  for spent in book.storms.filter(storm => storm.occasion == :child) {
+    expect spent.weather == :snow
+    for egg in book.eggs.filter(egg => egg.weather == :snow and egg.laid <= spent.year) {
+      expect history.deaths[egg.dam] < spent.year
+      expect match egg.fate {
+        :shelved => false
+        :cracked(storm) => book.storms[storm].year <= spent.year
+        :hatched(bird) => book.birds[bird].born <= spent.year
+      }
+    }
+  }
+}
+
+test "the snow's return is traced to the hen that the user named" {
+  all = List
+    .filled_by(10, seed => {
+      var speaker = Voice.new(seed)
+      passages(Story.new(seed, ["A", "B", "C", "D", "E", "Blanche"]), edit speaker)
+    })
+    .join([])
+
+  returns = all.filter(entry => entry.text.contains("it snowed"))
+  expect not returns.is_empty()
+  expect returns.all(entry => entry.text.contains("of Blanche, who laid the first snow"))
+}
