@@ -1,5 +1,6 @@
 // Puts the chronicle together, with a chapter for each reign.
 import ./page { Block }
+import ./telling/anecdotes
 import ./telling/breeds
 import ./telling/calamities
 import ./telling/frame
@@ -14,6 +15,7 @@ pub fn write(seed: Int, hen_names: [Text]) -> Text {
   var voice = Voice.new(seed)
   passages = breeds.passages(story, seed, edit voice)
     + snow.passages(story, edit voice)
+    + anecdotes.passages(story)
     + calamities.passages(story, edit voice)
   page.render(assemble(story, seed, passages, voice))
 }
