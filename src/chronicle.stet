@@ -3,12 +3,16 @@ import ./page { Block }
 import ./telling/anecdotes
 import ./telling/breeds
 import ./telling/calamities
+import ./telling/editor
 import ./telling/frame
 import ./telling/passage { Passage }
 import ./telling/reigns
 import ./telling/snow
 import ./telling/story { Story }
 import ./telling/voice { Voice }
+
+// About thirteen minutes, read aloud.
+const word_budget = 2000
 
 pub fn write(seed: Int, hen_names: [Text]) -> Text {
   story = Story.new(seed, hen_names)
@@ -17,9 +21,11 @@ pub fn write(seed: Int, hen_names: [Text]) -> Text {
     + snow.passages(story, edit voice)
     + anecdotes.passages(story)
     + calamities.passages(story, edit voice)
-  page.render(assemble(story, seed, passages, voice))
+  room = word_budget - page.word_count(assemble(story, seed, [], voice))
+  page.render(assemble(story, seed, editor.abridge(passages, room), voice))
 }
 
+// This has its own copy of the voice, so that the frame is worded as it was when it was measured.
 fn assemble(story: Story, seed: Int, passages: [Passage], take voice: Voice) -> List<Block> {
   in_order = passages.sorted_by(entry => entry.year)
   var blocks = frame.prologue(story, seed, edit voice)

@@ -30,3 +30,16 @@ test "every reign and every overthrow is told" (seed: Int) {
     expect text.contains("In the famine of {reign.last} ") == (reign.ending == :overthrown)
   }
 }
+
+test "it's short enough to read aloud, and fits the page" (seed: Int) {
+  text = write(seed, [])
+  expect 1000 <= flattened(text).words().count() <= 2000
+  expect text.lines().all(line => line.size <= 72)
+}
+
+test "the hens' names change nothing but the names" (seed: Int) {
+  one = flattened(write(seed, ["Xanthe", "Zoë"]))
+  other = flattened(write(seed, ["Wilhelmina", "小雨"]))
+  expect one != other
+  expect one.replace("Xanthe", "Wilhelmina").replace("Zoë", "小雨") == other
+}

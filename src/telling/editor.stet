@@ -1,0 +1,35 @@
+// Keeps the chronicle short enough to read aloud.
+import /src/page
+import ./passage { Passage }
+
+const longest_date = 3  // As in "That same year".
+
+// Keeps every essential passage, and as many of the others as fit in `room` words, in their order.
+// Of two that matter equally, the one in the more crowded stretch of years is left out first.
+pub fn abridge(passages: [Passage], room: Int) -> List<Passage> {
+  by_merit = passages.sorted_by(one => {
+    (Int(one.importance), passages.count(other => (other.year - one.year).abs() <= 15))
+  })
+
+  var kept = List<Passage>(), used = 0
+  for one in by_merit {
+    length = longest_date + one.text.words().count() + page.word_count(one.after)
+    if one.importance == :essential or used + length <= room {
+      kept.push(one)
+      used += length
+    }
+  }
+
+  passages.filter(one => kept.has(one))
+}
+
+test "the least important go first, and the essential never do" {
+  minor = Passage { year: 1, importance: :minor, text: "it drizzled." }
+  essential = Passage { year: 2, importance: :essential, text: "it snowed." }
+  great = Passage { year: 3, importance: :great, text: "it thundered." }
+  all = [minor, essential, great]
+
+  expect abridge(all, 15) == [minor, essential, great]
+  expect abridge(all, 14) == [essential, great]
+  expect abridge(all, 0) == [essential]
+}
