@@ -43,3 +43,20 @@ test "the hens' names change nothing but the names" (seed: Int) {
   expect one != other
   expect one.replace("Xanthe", "Wilhelmina").replace("Zoë", "小雨") == other
 }
+
+test "the jokes that are most in demand are told only once" (seed: Int) {
+  text = flattened(write(seed, []))
+  for joke in [
+    "best clothes",
+    "door off the church",
+    "evensong",
+    "coast road",
+    "somebody coughed",
+    "ate the thatch",
+    "hostile writers",
+    "gave it a pat",
+    "of a ladder",
+  ] {
+    expect text.count(joke) <= 1
+  }
+}

@@ -18,7 +18,9 @@ const cock_names = """
   Alaric Clive Pompey Norman Canute Keith Ethelred
   """
 
-const women = "Maud Edith Griselda Avice Joan Mildred Isolde Hawise Ermengarde Bertha Sidony Wilmot"
+const women =
+  "Maud Edith Griselda Avice Joan Mildred Isolde Hawise Ermengarde Bertha Sidony Matilda"
+
 const men = "Osric Aldous Godfrey Hob Wystan Baldwin Odo Leofric Giles Ranulf Egbert Crispin"
 
 const surnames =

@@ -11,15 +11,15 @@ import ./voice { Voice }
 pub fn passages(story: Story, seed: Int, edit voice: Voice) -> List<Passage> {
   book = story.history.book
   var rng = random.stream(seed, 3), seen = Set<Weather>(), told = List<Passage>()
+  var promised = List<Promise>()
   for id: BirdId, hen in book.birds {
     weather = hen.traits.weather()
     if hen.sex != :hen or seen.has(weather) { continue }
     seen.add(weather)
     entry = catalogue.entry(weather) else continue
 
-    // The seedsman has seen the hen, and knows which fault to deny.
-    promise = Promise.all.first_where(each => each.broken_by == hen.traits.habit)
-      else Promise.all[rng.below(Promise.all.size)]
+    promise = choose_promise(book, weather, promised, edit rng)
+    promised.push(promise)
     title = voice.phrase("{weather.name} title", entry.titles)
     var after: List<Block> = [notice(weather, title, entry, promise, edit voice)]
     if disproof(book, weather, promise) is some(storm) {
@@ -41,6 +41,22 @@ pub fn passages(story: Story, seed: Int, edit voice: Voice) -> List<Passage> {
   }
 
   told
+}
+
+// The seedsman has a gift for denying the very fault that a breed turns out to have. But he varies
+// his promises, and makes none more often than he has wordings for it.
+fn choose_promise(
+  book: Register,
+  weather: Weather,
+  promised: [Promise],
+  edit rng: random.Rng,
+) -> Promise {
+  rng.sample(Promise.all, Promise.all.size).min_by(promise => {
+    times = promised.count(earlier => earlier == promise)
+    is_safe =
+      not book.birds.any(bird => bird.lays(weather) and bird.traits.habit == promise.broken_by)
+    (times >= catalogue.flourishes(promise).size, is_safe, times)
+  }) else panic("there are promises to choose from")
 }
 
 fn birth(story: Story, id: BirdId, edit voice: Voice) -> Text {
@@ -133,7 +149,7 @@ fn disgrace(storm: Storm, title: Str, promise: Promise, edit voice: Voice) -> Te
 fn vindication(edit voice: Voice) -> List<Block> {
   text = voice.remark("vindication", [
     "The promise has held to this day, and the seedsman cannot account for it.",
-    "I have searched the rolls for anything against this breed, and resent the time.",
+    "I have searched the rolls for a breach of this promise, and resent the time.",
     "Its habit proved to be as stated. There was an inquiry.",
   ])
 

@@ -30,12 +30,16 @@ pub fn passages(story: Story, edit voice: Voice) -> List<Passage> {
 }
 
 fn bump(story: Story, year: Int, fallen: [Storm], edit voice: Voice) -> Text {
-  culprit = voice.phrase("bump", [
-    "A maid, who had been told never to dust it, saw that it needed dusting.",
-    "The Inspector of Shelves, having pronounced it sound, gave it a pat.",
-    "An under-keeper, backing respectfully out of the room, missed the door.",
-    "It was resolved to nail a warning to it.",
-  ])
+  culprit = voice.remark(
+    "bump",
+    [
+      "A maid, who had been told never to dust it, saw that it needed dusting.",
+      "The Inspector of Shelves, having pronounced it sound, gave it a pat.",
+      "An under-keeper, backing respectfully out of the room, missed the door.",
+      "It was resolved to nail a warning to it.",
+    ],
+    otherwise: "Somebody bumped it.",
+  )
 
   aftermath = voice.remark("din", [
     "The noise is thought to be still going on somewhere.",
@@ -55,20 +59,28 @@ fn bump(story: Story, year: Int, fallen: [Storm], edit voice: Voice) -> Text {
 
 fn famine(story: Story, year: Int, edit voice: Voice) -> Text {
   hunger = if story.is_kin_ruling(year) {
-    voice.phrase("kin's famine", [
-      "There followed what hostile writers call a famine.",
-      "The famine was slight, and many looked the better for it.",
-      "The famine was in no sense the Keeper's fault.",
-    ])
+    voice.remark(
+      "kin's famine",
+      [
+        "There followed what hostile writers call a famine.",
+        "The famine was slight, and many looked the better for it.",
+        "The famine was in no sense the Keeper's fault.",
+      ],
+      otherwise: "There was famine.",
+    )
   } else {
-    voice.phrase("famine", [
-      "In that famine they ate the thatch.",
-      "There was famine, and the hens were looked at in a new way.",
-      "There was famine, and the mice left the granary in a body.",
-      "There was famine. A committee was formed, and ate the minutes.",
-      "There was famine, and grace was said from memory.",
-      "There was famine, and {neighbours} sent turnips, with a note.",
-    ])
+    voice.remark(
+      "famine",
+      [
+        "In that famine they ate the thatch.",
+        "There was famine, and the hens were looked at in a new way.",
+        "There was famine, and the mice left the granary in a body.",
+        "There was famine. A committee was formed, and ate the minutes.",
+        "There was famine, and grace was said from memory.",
+        "There was famine, and {neighbours} sent turnips, with a note.",
+      ],
+      otherwise: "There was famine.",
+    )
   }
 
   "{cause(story, year)} {hunger}"
@@ -91,6 +103,19 @@ fn cause(story: Story, year: Int) -> Text {
 // Why the fields didn't get what they needed.
 fn shortage(story: Story, year: Int, need: Need) -> Text {
   book = story.history.book
+  useful = book.storms_in(year).filter(storm => need.met_by(storm.weather) > 0)
+  for storm in useful {
+    lapse = match storm.habit {
+      :tardy => "came after the harvest"
+      :wandering => "wandered off over the hill"
+      :intrusive => "preferred the kitchen"
+      :steady | :violent | :brittle => continue
+    }
+
+    return "the {storm.weather.noun} of {layer(story, storm)}, on which all depended, {lapse}."
+  }
+
+  // Every egg did its duty, so there were too few.
   for bird in book.birds.filter(bird => bird.born == year) {
     weather = book.eggs[bird.egg else continue].weather
     if need.is_well_met_by(weather) {
@@ -104,18 +129,6 @@ fn shortage(story: Story, year: Int, need: Need) -> Text {
 
       return "{story.keeper_in(year).name} staked the {weather.noun} that the fields were waiting for, and hatched it. {prize}"
     }
-  }
-
-  useful = book.storms_in(year).filter(storm => need.met_by(storm.weather) > 0)
-  for storm in useful {
-    lapse = match storm.habit {
-      :tardy => "came after the harvest"
-      :wandering => "wandered off over the hill"
-      :intrusive => "preferred the kitchen"
-      :steady | :violent | :brittle => continue
-    }
-
-    return "the {storm.weather.noun} of {layer(story, storm)}, on which all depended, {lapse}."
   }
 
   wanted = if need == :water { "wet" } else { "warm" }

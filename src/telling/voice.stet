@@ -6,13 +6,13 @@ pub type Voice { rng: random.Rng, unused: Map<Text, List<Int>> = Map() }
 
 pub fn Voice.new(seed: Int) -> Voice { Voice { rng: random.stream(seed, 2) } }
 
-// For what can go unsaid. It's empty once every wording has been used.
-pub fn Voice.remark(edit self, topic: Str, wordings: [Text]) -> Text {
+// For a joke. Once every wording has been used, it returns `otherwise`.
+pub fn Voice.remark(edit self, topic: Str, wordings: [Text], otherwise: Str = "") -> Text {
   if not @unused.has(topic) {
     @unused[topic] = @rng.sample(List.filled_by(wordings.size, at => at), wordings.size)
   }
 
-  if @unused[topic].pop() is some(at) { wordings[at] } else { "" }
+  if @unused[topic].pop() is some(at) { wordings[at] } else { otherwise }
 }
 
 // For what has to be said. It repeats a wording only when it has used them all.
