@@ -29,7 +29,12 @@ fn best_gamble(story: Story) -> Passage? {
   book = story.history.book
   hatched =
     List.filled_by(book.birds.size - book.founder_count, at => BirdId(book.founder_count + at))
-  best = try hatched.max_by(id => eggs_laid(book, id))
+
+  // The first of a breed has a passage already.
+  unsung = hatched.filter(
+    id => book.birds[..Int(id)].any(elder => elder.lays(book.birds[id].traits.weather()))
+  )
+  best = try unsung.max_by(id => eggs_laid(book, id))
   hen = book.birds[best]
   weather = hen.traits.weather()
   moral = if weather.is_rough() {

@@ -44,7 +44,7 @@ pub fn passages(story: Story, seed: Int, edit voice: Voice) -> List<Passage> {
 }
 
 // The seedsman has a gift for denying the very fault that a breed turns out to have. But he varies
-// his promises, and makes none more often than he has wordings for it.
+// his promises, and makes none more than twice.
 fn choose_promise(
   book: Register,
   weather: Weather,
@@ -55,7 +55,7 @@ fn choose_promise(
     times = promised.count(earlier => earlier == promise)
     is_safe =
       not book.birds.any(bird => bird.lays(weather) and bird.traits.habit == promise.broken_by)
-    (times >= catalogue.flourishes(promise).size, is_safe, times)
+    (times >= 2, is_safe, times)
   }) else panic("there are promises to choose from")
 }
 

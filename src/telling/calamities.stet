@@ -1,12 +1,13 @@
 // Famines and fallen hoards, each traced to the eggs that caused it.
 import /src/flock { Need }
-import /src/harvest
+import /src/harvest { Blight }
 import /src/register { Storm }
 import ./passage { Passage }
 import ./story { Story, neighbours, tally }
 import ./voice { Voice }
 
-// Tells of every fallen hoard, the first famine of each reign, and any famine that ends one.
+// Tells of every fallen hoard, any famine that ends a reign, and each reign's first famine unless
+// the fatal one follows on its heels.
 pub fn passages(story: Story, edit voice: Voice) -> List<Passage> {
   var told = List<Passage>()
   for reign in story.history.reigns {
@@ -18,7 +19,9 @@ pub fn passages(story: Story, edit voice: Voice) -> List<Passage> {
         told.push(Passage { year, importance: :great, text: bump(story, year, fallen, edit voice) })
       } else if year == reign.last and reign.ending == :overthrown {
         told.push(Passage { year, importance: :great, text: famine(story, year, edit voice) })
-      } else if is_famine and not has_starved {
+      } else if is_famine
+          and not has_starved
+          and not (reign.ending == :overthrown and reign.last - year < 5) {
         told.push(Passage { year, importance: :minor, text: famine(story, year, edit voice) })
       }
 
@@ -83,35 +86,52 @@ fn famine(story: Story, year: Int, edit voice: Voice) -> Text {
     )
   }
 
-  "{cause(story, year)} {hunger}"
+  blight = story.history.outcome_in(year).harvest.blight else panic("every famine has a blight")
+  "{cause(story, year, blight, edit voice)} {ruin(blight, edit voice)} {hunger}"
 }
 
-fn cause(story: Story, year: Int) -> Text {
+fn ruin(blight: Blight, edit voice: Voice) -> Text {
+  "The barley {voice.phrase(blight.name, ruins(blight))}."
+}
+
+table ruins(blight: Blight) -> List<Text> {
+  :drought    => ["died of thirst", "came up, looked at the dust and went back", "withered where it stood"]
+  :gloom      => ["never ripened", "was still green at Christmas", "sulked in the cold"]
+  :flood      => ["left by the river", "was visited by boat", "drowned"]
+  :flattening => ["was laid flat", "was afterwards sold as matting", "did not get up"]
+}
+
+fn cause(story: Story, year: Int, blight: Blight, edit voice: Voice) -> Text {
   felt = story.history.book.storms_in(year).filter(harvest.reaches_fields)
-  match story.history.outcome_in(year).harvest.blight else panic("every famine has a blight") {
-    :drought => "{shortage(story, year, :water)} The barley died of thirst."
-    :gloom => "{shortage(story, year, :warmth)} The barley never ripened."
-    :flood => "the fields were given {tally(felt.filter(storm => storm.weather.water > 0))}. The barley left by the river."
+  match blight {
+    :drought => shortage(story, year, :water, edit voice)
+    :gloom => shortage(story, year, :warmth, edit voice)
+    :flood => "the fields were given {tally(felt.filter(storm => storm.weather.water > 0))}."
     :flattening => if felt.first_where(storm => storm.habit == :violent) is some(storm) {
-      "an egg of {storm.weather.noun} had the temper of its mother, {layer(story, storm)}, and laid the barley flat."
+      "an egg of {storm.weather.noun} proved to have the temper of its mother, {layer(story, storm)}."
     } else {
-      "{tally(felt.filter(storm => storm.weather.harm > 0))} laid the barley flat."
+      "the fields endured {tally(felt.filter(storm => storm.weather.harm > 0))}."
     }
   }
 }
 
 // Why the fields didn't get what they needed.
-fn shortage(story: Story, year: Int, need: Need) -> Text {
+fn shortage(story: Story, year: Int, need: Need, edit voice: Voice) -> Text {
   book = story.history.book
   useful = book.storms_in(year).filter(storm => need.met_by(storm.weather) > 0)
   for storm in useful {
-    lapse = match storm.habit {
-      :tardy => "came after the harvest"
-      :wandering => "wandered off over the hill"
-      :intrusive => "preferred the kitchen"
+    lapses: List<Text> = match storm.habit {
+      :tardy => ["came after the harvest", "overslept", "did not appear until Advent"]
+      :wandering => ["wandered off over the hill", "went to see the sea", "emigrated"]
+      :intrusive => [
+        "preferred the kitchen",
+        "would not come out of the cellar",
+        "spent the summer in the school",
+      ]
       :steady | :violent | :brittle => continue
     }
 
+    lapse = voice.phrase(storm.habit.name, lapses)
     return "the {storm.weather.noun} of {layer(story, storm)}, on which all depended, {lapse}."
   }
 

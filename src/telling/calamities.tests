@@ -19,8 +19,11 @@ test "a calamity is told as it happened, and every overthrow has one" (seed: Int
       }
     } else {
       expect outcome.is_famine
-      expect text.contains("thirst") == (outcome.harvest.blight == :drought)
-      expect text.contains("never ripened") == (outcome.harvest.blight == :gloom)
+      for blight in Blight.all {
+        expect ruins(blight).any(wording => text.contains(wording))
+          == (outcome.harvest.blight == blight)
+      }
+
       if text.contains("cockerel") {
         expect book.birds.any(bird => bird.born == year and bird.sex == :cock)
       }

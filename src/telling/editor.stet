@@ -2,7 +2,7 @@
 import /src/page
 import ./passage { Passage }
 
-const longest_date = 3  // As in "That same year".
+const longest_date = 4  // As in "In the year 1".
 
 // Keeps every essential passage, and as many of the others as fit in `room` words, in their order.
 // Of two that matter equally, the one in the more crowded stretch of years is left out first.
@@ -29,7 +29,7 @@ test "the least important go first, and the essential never do" {
   great = Passage { year: 3, importance: :great, text: "it thundered." }
   all = [minor, essential, great]
 
-  expect abridge(all, 15) == [minor, essential, great]
-  expect abridge(all, 14) == [essential, great]
+  expect abridge(all, 18) == [minor, essential, great]
+  expect abridge(all, 17) == [essential, great]
   expect abridge(all, 0) == [essential]
 }

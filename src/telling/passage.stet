@@ -20,14 +20,15 @@ pub fn dated(passages: [Passage]) -> List<Block> {
 }
 
 fn date(year: Int, previous: Int?) -> Text {
-  gap = year - (previous else return "In {year}")
+  in_full = if year < 10 { "In the year {year}" } else { "In {year}" }
+  gap = year - (previous else return in_full)
   match gap {
     0 => "That same year"
     1 => "The next year"
     2..=4 => "{words.capitalized(words.number(gap))} years later"
-    else => "In {year}"
+    else => in_full
   }
 }
 
-expect date(9, none) == "In 9" and date(9, 4) == "In 9"
+expect date(9, none) == "In the year 9" and date(10, 5) == "In 10"
 expect date(9, 9) == "That same year" and date(9, 6) == "Three years later"
