@@ -34,8 +34,10 @@ pub fn founders(edit rng: random.Rng) -> List<Chick> {
     chicks.push(Chick { sex: :hen, traits: purebred(strain, habits[at]) })
   }
 
-  strain: Strain = first_hens[rng.below(3)]
-  chicks + [Chick { sex: :cock, traits: purebred(strain, habits[2 + rng.below(4)]) }]
+  // The cock is of drizzle, sun or gale. His habit isn't that of the drizzle or the sunshine hen,
+  // since theirs will be common enough without him.
+  cock = purebred(first_hens[rng.below(3)], habits[rng.between(2, habits.size - 1)])
+  chicks + [Chick { sex: :cock, traits: cock }]
 }
 
 fn purebred(strain: Strain, habit: Habit) -> Traits {

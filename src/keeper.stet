@@ -7,9 +7,14 @@ import ./weather { Strain, Weather }
 
 const coop_size = 10
 
+// With fewer hens than this laying water, or warmth, the Keeper hatches for that alone, and will
+// crowd the coop to do it.
+const hens_per_need = 3
+const crowded_coop_size = 14
+
 // Every Keeper of a house has its temper. A cautious house breeds thunder and hoards it, a curious
-// one tries crosses, a lavish one spends, and a fond one dotes on children and speckled birds.
-// `reserve` is how many eggs of each kind it holds back from ceremonies.
+// one crosses gale with everything, a lavish one spends, and a fond one dotes on children and
+// speckled birds. `reserve` is how many eggs of each kind it holds back from ceremonies.
 pub table Temper | favourite: Strain | hoards: Bool | reserve: Int | indulgence_percent: Int {
   cautious       | :thunder          | true         | 4            | 5
   curious        | :gale             | false        | 3            | 10
@@ -63,8 +68,8 @@ pub fn choose_to_hatch(
     :warmth
   }
 
-  is_short = flock.supply(book, need) < 3
-  if hens >= coop_size + (if is_short { 4 } else { 0 }) { return none }
+  is_short = flock.supply(book, need) < hens_per_need
+  if hens >= (if is_short { crowded_coop_size } else { coop_size }) { return none }
 
   if not is_short and fancy(temper, book, flock) is some(strain) {
     return rng.choice(eggs_with(strain, book))

@@ -21,7 +21,8 @@ fn last_founder(story: Story) -> Passage? {
   last = try hens.max_by(hen => deaths[hen])
   book = story.history.book
   text = "died {story.bird(last)}, the last of the first hens, having given the state "
-    + "{words.counted(eggs_laid(book, last), "egg")} of {book.birds[last].traits.weather().noun} and never a civil look."
+    + "{words.counted(eggs_laid(book, last), "egg")} of "
+    + "{book.birds[last].traits.weather().noun} and never a civil look."
   Passage { year: deaths[last], importance: :notable, text }
 }
 
@@ -49,7 +50,8 @@ fn best_gamble(story: Story) -> Passage? {
 
   text =
     "the Keeper went without an egg of {book.eggs[try hen.egg].weather.noun}, and hatched from it "
-      + "{story.bird(best)}, who repaid it with {words.number(eggs_laid(book, best))} of {weather.noun}. {moral}"
+      + "{story.bird(best)}, who repaid it with {words.number(eggs_laid(book, best))} of "
+      + "{weather.noun}. {moral}"
   Passage { year: hen.born, importance: :notable, text }
 }
 
@@ -71,7 +73,8 @@ fn oldest_egg(story: Story) -> Passage? {
     "who found everything much gone down"
   }
 
-  text = "an egg of {book.eggs[try bird.egg].weather.noun} was hatched after {words.counted(years, "year")} "
+  text = "an egg of {book.eggs[try bird.egg].weather.noun} was hatched after "
+    + "{words.counted(years, "year")} "
     + "at the back of the shelf. Out came {story.bird(id)}, {verdict}."
   Passage { year: bird.born, importance: :minor, text }
 }
@@ -96,7 +99,8 @@ fn ceremonies(story: Story) -> List<Passage> {
 
       held.add(ceremony)
       seen.add(storm.weather)
-      text = "an egg of {storm.weather.noun} was cracked {purpose(ceremony)}. {sight} {upshot(ceremony, storm.weather.harm > 0)}"
+      text = "an egg of {storm.weather.noun} was cracked {purpose(ceremony)}. {sight} "
+        + "{upshot(ceremony, storm.weather.harm > 0)}"
       told.push(Passage { year: storm.year, importance: :notable, text })
       break
     }

@@ -86,7 +86,8 @@ fn notice(
     ["THE {title.upper_ascii()}"],
     [
       "Lays {weather.noun}. {voice.phrase("{weather.name} boast", entry.boasts)}",
-      "HABIT: {promise.word}. {voice.remark("{promise.name} flourish", catalogue.flourishes(promise))}",
+      "HABIT: {promise.word}. "
+        + "{voice.remark("{promise.name} flourish", catalogue.flourishes(promise))}",
       "TO USE: {voice.phrase("{weather.name} directions", entry.directions)}",
     ],
   )

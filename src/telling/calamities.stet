@@ -108,7 +108,8 @@ fn cause(story: Story, year: Int, blight: Blight, edit voice: Voice) -> Text {
     :gloom => shortage(story, year, :warmth, edit voice)
     :flood => "the fields were given {tally(felt.filter(storm => storm.weather.water > 0))}."
     :flattening => if felt.first_where(storm => storm.habit == :violent) is some(storm) {
-      "an egg of {storm.weather.noun} proved to have the temper of its mother, {layer(story, storm)}."
+      mother = layer(story, storm)
+      "an egg of {storm.weather.noun} proved to have the temper of its mother, {mother}."
     } else {
       "the fields endured {tally(felt.filter(storm => storm.weather.harm > 0))}."
     }
@@ -147,7 +148,8 @@ fn shortage(story: Story, year: Int, need: Need, edit voice: Voice) -> Text {
         "The hen laid {bird.traits.weather().noun}, in her own good time."
       }
 
-      return "{story.keeper_in(year).name} staked the {weather.noun} that the fields were waiting for, and hatched it. {prize}"
+      return "{story.keeper_in(year).name} staked the {weather.noun} that the fields were "
+        + "waiting for, and hatched it. {prize}"
     }
   }
 

@@ -25,7 +25,8 @@ pub fn prologue(story: Story, seed: Int, edit voice: Voice) -> List<Block> {
 
   scorn = voice.phrase("scorn", [
     "At {neighbours}, over the hill, they take whatever falls on them, and it shows.",
-    "The people of {neighbours}, over the hill, get theirs for nothing, and it is worth what they pay.",
+    "The people of {neighbours}, over the hill, get theirs for nothing, and it is "
+      + "worth what they pay.",
     "I am told that at {neighbours}, over the hill, it rains without anyone's permission.",
   ])
 
@@ -33,13 +34,15 @@ pub fn prologue(story: Story, seed: Int, edit voice: Voice) -> List<Block> {
     :heading(["ANNALS OF THE WEATHER HENS", "Three centuries, faithfully raised from seed {seed}"]),
     :paragraph(
       "{sky} All our weather comes out of eggs. An egg may be cracked for what is in it, or "
-        + "hatched in hope of a hen who lays more; it cannot be both, and each year the Keeper must choose. {scorn}"
+        + "hatched in hope of a hen who lays more; it cannot be both, and each year the Keeper "
+        + "must choose. {scorn}"
     ),
     :paragraph(founders(story, edit voice)),
     :paragraph(
       "I write without prejudice. That drizzle is the only serious weather, and that no good ever "
         + "came of a speckled hen, are matters of fact; and my descent from the House of "
-        + "{story.names.houses[story.kindred_house()]}, through an aunt, will be found to have made no difference."
+        + "{story.names.houses[story.kindred_house()]}, through an aunt, will be found to have "
+        + "made no difference."
     ),
   ]
 }
@@ -57,7 +60,8 @@ fn founders(story: Story, edit voice: Voice) -> Text {
     "who believed that it was all his doing",
   ])
 
-  "In the beginning there were {words.counted(hens.size, "hen")}. {words.listed(hens)}. There was also a cock, {cock}, {slight}."
+  "In the beginning there were {words.counted(hens.size, "hen")}. {words.listed(hens)}. There "
+    + "was also a cock, {cock}, {slight}."
 }
 
 pub fn epilogue(story: Story, edit voice: Voice) -> List<Block> {
@@ -68,7 +72,8 @@ pub fn epilogue(story: Story, edit voice: Voice) -> List<Block> {
   famines = words.counted(story.history.outcomes.count(year => year.is_famine), "year")
   farewell = voice.phrase("farewell", [
     "Here I lay down my pen, which the hen it came from has been watching for some time.",
-    "Scholars ask which came first, the weather or the egg. It was the egg. I have shown my working.",
+    "Scholars ask which came first, the weather or the egg. It was the egg. I have "
+      + "shown my working.",
     "Let whoever reads this pray for the chronicler, and shut the coop.",
     "Thus pass houses and dominions. Somebody must still get up and see to the hens.",
   ])
@@ -76,8 +81,10 @@ pub fn epilogue(story: Story, edit voice: Voice) -> List<Block> {
   [
     :heading(["THE RECKONING"]),
     :paragraph(
-      "In {history.last_year} years there were laid {words.counted(book.eggs.size, "egg")}, of which "
-        + "{cracked} were cracked and {hatched} hatched, leaving {waiting} on the shelf. We have had {famines} of famine. {snow.prospects(story)}"
+      "In {history.last_year} years there were laid "
+        + "{words.counted(book.eggs.size, "egg")}, of which "
+        + "{cracked} were cracked and {hatched} hatched, leaving {waiting} on the shelf. We "
+        + "have had {famines} of famine. {snow.prospects(story)}"
     ),
     :paragraph(farewell),
   ]

@@ -27,7 +27,8 @@ pub fn passages(story: Story, edit voice: Voice) -> List<Passage> {
 
   if snows.first_where(storm => storm.year > found.year and storm.occasion == :child)
       is some(again) {
-    text = "the last snow egg was spent to please a child. I have checked, and am not copying the same page twice."
+    text = "the last snow egg was spent to please a child. I have checked, and am not copying "
+      + "the same page twice."
     told.push(Passage { year: again.year, importance: :great, text })
   }
 
@@ -38,8 +39,10 @@ fn loss(story: Story, storm: Storm, child: Str, edit voice: Voice) -> Text {
   keeper = story.keeper_in(storm.year)
   age = words.number(childs_age)
   plea = voice.phrase("plea", [
-    "The miller's daughter {child}, aged {age}, was getting over a fever, and asked for nothing else.",
-    "A goose-girl named {child}, aged {age}, had been left a sledge, and brought it daily to the Keeper's door.",
+    "The miller's daughter {child}, aged {age}, was getting over a fever, and asked "
+      + "for nothing else.",
+    "A goose-girl named {child}, aged {age}, had been left a sledge, and brought it daily to "
+      + "the Keeper's door.",
     "The Keeper's niece {child}, aged {age}, had been saving a carrot and two pieces of coal.",
   ])
 
@@ -55,7 +58,8 @@ fn loss(story: Story, storm: Storm, child: Str, edit voice: Voice) -> Text {
     :intrusive => "It fell in her bedroom, and nobody else had any."
   }
 
-  "there was one snow egg left in the world, and no hen to lay another. {plea} {keeper.name} heard the council's excellent reasons for hatching it, and cracked it. {fall}"
+  "there was one snow egg left in the world, and no hen to lay another. {plea} {keeper.name} "
+    + "heard the council's excellent reasons for hatching it, and cracked it. {fall}"
 }
 
 fn recovery(story: Story, lost: Storm, found: Storm, child: Str) -> Text {
@@ -64,7 +68,8 @@ fn recovery(story: Story, lost: Storm, found: Storm, child: Str) -> Text {
   var links = List<Text>()
   for at in 1..line.size {
     links.push(
-      "{if book.birds[line[at - 1]].sex == :hen { "daughter" } else { "son" }} of {story.bird(line[at])}"
+      "{if book.birds[line[at - 1]].sex == :hen { "daughter" } else { "son" }} of "
+        + "{story.bird(line[at])}"
     )
   }
 
@@ -76,8 +81,10 @@ fn recovery(story: Story, lost: Storm, found: Storm, child: Str) -> Text {
   }
 
   "an egg of {story.bird(line[0])}, a speckled hen of no reputation, was opened, and after "
-    + "{words.counted(found.year - lost.year, "year")} it snowed. She was the {links.join(", ")}, who laid "
-    + "the first snow; it had been in the family all along. {witness} My remarks on speckled hens have been taken out of context."
+    + "{words.counted(found.year - lost.year, "year")} it snowed. She was the "
+    + "{links.join(", ")}, who laid "
+    + "the first snow; it had been in the family all along. {witness} My remarks on speckled "
+    + "hens have been taken out of context."
 }
 
 // The line by which a speckled bird's snow came down, from that bird back to the first snow hen.
@@ -107,5 +114,6 @@ pub fn prospects(story: Story) -> Text {
     return "There is no snow, and not a speckled bird left. I had expected to be more pleased."
   }
 
-  "There is no snow. The yard contains {words.counted(speckled, "speckled bird")}, to which I attach no importance."
+  "There is no snow. The yard contains {words.counted(speckled, "speckled bird")}, to which I "
+    + "attach no importance."
 }
