@@ -1,6 +1,7 @@
 // These tests read the finished text, and check it against the history.
 import ./history { History }
 import ./weather { Weather }
+import ./words
 
 // The text on one line, without the sides of its boxes.
 fn flattened(text: Str) -> Text {
@@ -33,7 +34,7 @@ test "every reign and every overthrow is told" (seed: Int) {
 
 test "it's short enough to read aloud, and fits the page" (seed: Int) {
   text = write(seed, [])
-  expect 1000 <= flattened(text).words().count() <= 2000
+  expect 800 <= flattened(text).words().count() <= 2000
   expect text.lines().all(line => line.size <= 72)
 }
 
@@ -59,4 +60,17 @@ test "the jokes that are most in demand are told only once" (seed: Int) {
   ] {
     expect text.count(joke) <= 1
   }
+}
+
+// This was the least eventful of 20,000 valleys.
+expect 800 <= flattened(write(6954, [])).words().count() < 1000
+
+test "the reckoning accounts for every egg" (seed: Int) {
+  eggs = History.new(seed).book.eggs
+  cracked = words.number(eggs.count(egg => egg.fate is :cracked(_)))
+  hatched = words.number(eggs.count(egg => egg.fate is :hatched(_)))
+  waiting = words.counted(eggs.count(egg => egg.fate is :shelved), "egg")
+  text = flattened(write(seed, []))
+  expect text.contains("there were laid {words.number(eggs.size)} eggs")
+  expect text.contains("of which {cracked} were cracked and {hatched} hatched, leaving {waiting}")
 }

@@ -65,6 +65,11 @@ pub type Register {
   }
   // Every egg has a real mother and father, and holds only what they could give it.
   claim every egg in @eggs { takes_after_parents(@birds, egg) }
+  // Nothing is struck from the record, so a spent egg can't find its way back to the shelf.
+  claim every method {
+    @eggs.size >= old @eggs.size
+      and every at, egg in old @eggs { egg.fate is :shelved or @eggs[at] == egg }
+  }
 
 spec fn came_out_of_egg(eggs: [Egg], storm: Storm, at: Int) -> Bool {
   egg = eggs.get(Int(storm.egg)) else return false
