@@ -15,3 +15,19 @@
 5. Each new breed gets one boxed notice, and only a real storm disproves it.
 6. The same seed gives the same history, whatever the hens are called.
 7. The chronicle covers three centuries, and is short enough to read aloud.
+
+## Other rules
+- An egg holds its mother's weather. The hen inside it may lay something else, or be a cockerel.
+- Two different strains make a new breed, of which there are ten. Snow is the exception: it hides
+  behind any other strain, and shows only as speckles. Its return isn't a new breed, and has no notice.
+- A few of a hen's eggs show her habit. Weather that's late, strays or comes indoors misses the fields.
+- An egg that falls with the shelf, or goes off by itself, counts as cracked.
+- The last cock, and the last hen to lay good rain or warmth, don't die until they're replaced.
+- A Keeper falls at the second famine after the reign's first ten years, or at once if rough weather
+  wrecks the granary.
+- Every reign and new breed is told, and so are the first loss of the snow to a child and its first
+  return. Other events are a selection, and are dropped if they'd take the text past 2,000 words.
+  Names count as words, so a name of many words can crowd them out, or overrun that length.
+- A first hen's name passes from eldest daughter to eldest daughter, with a regnal number.
+- A given name can't be blank, hold control characters, or match another apart from case.
+- `--out` replaces a file that's already there.
