@@ -28,6 +28,7 @@
 - Every reign and new breed is told, and so are the first loss of the snow to a child and its first
   return. Other events are a selection, and are dropped if they'd take the text past 2,000 words.
   Names count as words, so a name of many words can crowd them out, or overrun that length.
+- The snow's return is the first snow after its loss, even if that's late, strays or comes indoors.
 - A first hen's name passes from eldest daughter to eldest daughter, with a regnal number.
 - A given name can't be blank, hold control characters, or match another apart from case.
 - `--out` replaces a file that's already there.

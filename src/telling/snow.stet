@@ -1,5 +1,4 @@
 // How the snow was lost, and how it came back if it did.
-import /src/harvest
 import /src/register { BirdId, Register, Storm }
 import /src/words
 import ./passage { Passage }
@@ -17,8 +16,7 @@ pub fn passages(story: Story, edit voice: Voice) -> List<Passage> {
     Passage { year: lost.year, importance: :essential, text: loss(story, lost, child, edit voice) },
   ]
 
-  found = snows.first_where(storm => storm.year > lost.year and harvest.reaches_fields(storm))
-    else return told
+  found = snows.first_where(storm => storm.year > lost.year) else return told
   told.push(Passage {
     year: found.year,
     importance: :essential,
@@ -73,18 +71,32 @@ fn recovery(story: Story, lost: Storm, found: Storm, child: Str) -> Text {
     )
   }
 
-  age = childs_age + found.year - lost.year
-  witness = if age <= childs_lifespan {
-    "{child}, who was {words.number(age)}, went out in it without her coat."
-  } else {
-    "It lay longest on the grave of {child}, who had been the child."
+  opening = if found.occasion == :by_itself { "went off by itself" } else { "was opened" }
+  mishap = match found.habit {
+    :steady | :violent | :brittle => ""
+    :tardy => ", some months late"
+    :wandering => ", on {neighbours}"
+    :intrusive => ", in the scullery"
   }
 
-  "an egg of {story.bird(line[0])}, a speckled hen of no reputation, was opened, and after "
-    + "{words.counted(found.year - lost.year, "year")} it snowed. She was the "
-    + "{links.join(", ")}, who laid "
-    + "the first snow; it had been in the family all along. {witness} My remarks on speckled "
-    + "hens have been taken out of context."
+  years = found.year - lost.year
+  "an egg of {story.bird(line[0])}, a speckled hen of no reputation, {opening}, and after "
+    + "{words.counted(years, "year")} it snowed{mishap}. She was the {links.join(", ")}, who laid "
+    + "the first snow; it had been in the family all along. "
+    + "{witness(child, childs_age + years, found)} My remarks on speckled hens have been taken out "
+    + "of context."
+}
+
+// What the snow's return meant to the child for whom it was spent.
+fn witness(child: Str, age: Int, snow: Storm) -> Text {
+  is_underfoot = snow.habit is not :wandering | :intrusive
+  if age <= childs_lifespan {
+    outing = if is_underfoot { "went out in it" } else { "went to see it" }
+    "{child}, who was {words.number(age)}, {outing} without her coat."
+  } else {
+    tribute = if is_underfoot { "It lay longest on" } else { "Some was carried to" }
+    "{tribute} the grave of {child}, who had been the child."
+  }
 }
 
 // The line by which a speckled bird's snow came down, from that bird back to the first snow hen.

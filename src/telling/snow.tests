@@ -40,3 +40,21 @@ test "the snow's return is traced to the hen that the user named" {
   expect not returns.is_empty()
   expect returns.all(entry => entry.text.contains("of Blanche, who laid the first snow"))
 }
+
+fn return_of_snow(seed: Int) -> Passage {
+  var speaker = Voice.new(seed)
+  passages(Story.new(seed, []), edit speaker)[1]
+}
+
+test "the first snow after the loss is its return, even if it misbehaves" {
+  (seed, year, telling) = each(
+    (20, 242, "was opened, and after eighty-eight years it snowed, some months late."),
+    (66, 133, "it snowed, in the scullery."),
+    (180, 155, "it snowed, on Nether Sopping."),
+    (57, 91, "went off by itself, and after"),
+  )
+
+  entry = return_of_snow(seed)
+  expect entry.year == year
+  expect entry.text.contains(telling)
+}
