@@ -1,12 +1,8 @@
 // These tests read the finished text, and check it against the history.
+import ./audit/reader { flattened }
 import ./history { History }
 import ./weather { Weather }
 import ./words
-
-// The text on one line, without the sides of its boxes.
-fn flattened(text: Str) -> Text {
-  text.words().filter(word => word != "|" and not word.starts_with("+--")).join(" ")
-}
 
 test "each new breed has one notice, and no other breed has any" (seed: Int) {
   birds = History.new(seed).book.birds

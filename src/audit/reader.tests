@@ -1,0 +1,108 @@
+// Reads a printed chronicle as a person would, so that the tests in this folder can set what it
+// says beside the record. None of them may use the code in telling/ to work out what should be
+// said.
+import /src/chronicle
+import /src/history { History }
+import /src/names { Names }
+import /src/register { BirdId, Storm }
+
+// A dated paragraph, less its date, with the notice and the verdict on it that may follow.
+pub data Entry { year: Int, text: Text, notice: Text = "", verdict: Text = "" }
+
+pub data Chapter { heading: Text, accession: Text, entries: List<Entry>, ending: Text }
+
+pub data Annals {
+  history: History,
+  names: Names,
+  text: Text,  // All of it, on one line.
+  prologue: Text,
+  chapters: List<Chapter>,
+  reckoning: Text,
+}
+
+pub fn Annals.new(seed: Int, hens: [Text] = []) -> Annals {
+  history = History.new(seed)
+  printed = chronicle.write(seed, hens)
+  sections = printed.split_text("\n\n\n")
+  Annals {
+    names: Names.new(history, seed, hens),
+    history,
+    text: flattened(printed),
+    prologue: flattened(sections[0]),
+    chapters: sections[1..sections.size - 1].map(section => read_chapter(section)),
+    reckoning: flattened(sections[sections.size - 1]),
+  }
+}
+
+pub fn Annals.entries(self) -> List<Entry> { @chapters.flat_map(chapter => chapter.entries) }
+
+pub fn Annals.bird(self, id: BirdId) -> Str { @names.bird(id) }
+
+pub fn Annals.storms_in(self, year: Int) -> List<Storm> {
+  @history.book.storms.filter(storm => storm.year == year)
+}
+
+pub fn Annals.is_famine(self, year: Int) -> Bool { @history.outcomes[year - 1].is_famine }
+
+// The text on one line, without the sides of its boxes.
+pub fn flattened(text: Str) -> Text {
+  text.words().filter(word => word != "|" and not word.starts_with("+--")).join(" ")
+}
+
+fn read_chapter(section: Str) -> Chapter {
+  blocks = section.split_text("\n\n")
+  var entries = List<Entry>()
+  for block in blocks[2..blocks.size - 1] {
+    text = flattened(block)
+    if read_entry(text, entries.last()?.year) is some(entry) {
+      entries.push(entry)
+    } else if block.trim().starts_with("+--") {
+      expect entries[entries.size - 1].notice == ""
+      entries[entries.size - 1].notice = text
+    } else {
+      expect entries[entries.size - 1].notice != "" and entries[entries.size - 1].verdict == ""
+      entries[entries.size - 1].verdict = text
+    }
+  }
+
+  Chapter {
+    heading: flattened(blocks[0]),
+    accession: flattened(blocks[1]),
+    entries,
+    ending: flattened(blocks[blocks.size - 1]),
+  }
+}
+
+const gaps: List<Text> = [
+  "That same year ", "The next year ", "Two years later ", "Three years later ",
+  "Four years later ",
+]
+
+fn read_entry(paragraph: Str, previous_year: Int?) -> Entry? {
+  for gap, date in gaps {
+    if paragraph.strip_prefix(date) is some(text) {
+      return Entry { year: (previous_year else panic("later than what?")) + gap, text }
+    }
+  }
+
+  (figures, text) = (try paragraph.strip_prefix("In ")).trim_prefix("the year ").cut(' ')
+  Entry { year: try figures.to_int(), text: try text }
+}
+
+// Like `contains`, but a phrase that ends in "Agnes" isn't found where the text has "Agnes II".
+pub fn says(text: Str, phrase: Str) -> Bool {
+  text.split_text(phrase)[1..].any(rest => {
+    next_word = rest.words().first() else return true
+    numeral = next_word.trim_chars(ascii_set(",.;"))
+    if not rest.starts_with(" ") { return not (rest[0].is_letter() or rest[0].is_digit()) }
+    phrase.ends_with(".") or not numeral.bytes.all(letter => "IVXLC".has(letter))
+  })
+}
+
+pub fn says_any(text: Str, phrases: [Text]) -> Bool { phrases.any(phrase => says(text, phrase)) }
+
+expect says("of Agnes.", "of Agnes") and says("of Agnes II and of Agnes", "of Agnes")
+expect not says("of Agnes II, who", "of Agnes") and not says("of Agnes III", "of Agnes II")
+expect read_entry("In the year 3 it hailed.", none) == Entry { year: 3, text: "it hailed." }
+expect read_entry("Two years later it hailed.", 40) == Entry { year: 42, text: "it hailed." }
+expect read_entry("Its habit proved to be as stated.", 40) is none

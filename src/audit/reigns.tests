@@ -1,0 +1,135 @@
+// What the chronicle says of each Keeper.
+import /src/history { Reign }
+import /src/keeper { Temper }
+import ./reader { Annals, Chapter, says, says_any }
+
+test "each chapter tells its reign as the record has it" (seed: Int) { audit(Annals.new(seed)) }
+
+test "so do the chapters of unusual reigns" {
+  (seed, words) = each((69, "In the famine of 300"), (4, "THE SIMILAR"), (20, "THE RECENT"))
+  annals = Annals.new(seed)
+  expect annals.text.contains(words)
+  audit(annals)
+}
+
+fn audit(annals: Annals) {
+  expect annals.chapters.size == annals.history.reigns.size
+  for at, chapter in annals.chapters {
+    reign = annals.history.reigns[at]
+    years = chapter.entries.map(entry => entry.year)
+    expect years.is_sorted() and years.all(year => reign.first <= year <= reign.last)
+
+    audit_heading(annals, at, chapter.heading)
+    audit_accession(annals, at, chapter.accession)
+    audit_ending(annals, at, chapter.ending)
+  }
+
+  // The chronicler's own family is the first to have been overthrown, and only it is excused.
+  kin = annals.history.reigns.first_where(reign => reign.ending == :overthrown)?.house else 0
+  expect says(annals.prologue, "my descent from the House of {annals.names.houses[kin]},")
+  for at, chapter in annals.chapters {
+    if is_excused(chapter) { expect annals.history.reigns[at].house == kin }
+  }
+}
+
+fn is_excused(chapter: Chapter) -> Bool {
+  says(chapter.ending, "In the family") or chapter.entries.any(entry => {
+    says_any(entry.text, ["hostile writers", "was slight", "in no sense the Keeper's fault"])
+  })
+}
+
+fn was_fed(annals: Annals, reign: Reign) -> Bool {
+  every year in reign.first..=reign.last { not annals.is_famine(year) }
+}
+
+fn audit_heading(annals: Annals, at: Int, heading: Str) {
+  reign = annals.history.reigns[at]
+  rest = heading.strip_prefix("{annals.names.keepers[at].name.upper_ascii()} THE ")
+    else panic("the heading names another Keeper")
+  (epithet, some(span)) = rest.cut(' ') else panic("the heading has no dates")
+  expect span
+    == if reign.first == reign.last {
+      "Keeper in {reign.first}"
+    } else {
+      "Keeper from {reign.first} to {reign.last}"
+    }
+
+  expect is_earned(annals, reign, epithet)
+}
+
+fn is_earned(annals: Annals, reign: Reign, epithet: Str) -> Bool {
+  storms = annals.history.book.storms.filter(storm => reign.first <= storm.year <= reign.last)
+  ruin = if reign.ending == :overthrown {
+    annals.history.outcomes[reign.last - 1].harvest.blight
+  } else {
+    none
+  }
+
+  match epithet {
+    "DEAF" | "STARTLED" => storms.any(storm => storm.occasion == :shelf_fell)
+    "TENDER" | "PERSUADABLE" => storms.any(storm => storm.occasion == :child)
+    "DRY" | "DUSTY" => ruin == :drought
+    "DIM" | "OVERCAST" => ruin == :gloom
+    "SUBMERGED" | "DAMP" => ruin == :flood
+    "LEVELLER" | "WINDSWEPT" => ruin == :flattening
+    "BRIEF" => reign.last - reign.first < 8 and reign.ending != :reigning
+    "RECENT" => reign.last - reign.first < 8 and reign.ending == :reigning
+    "WELL-FED" => was_fed(annals, reign)
+    "UNHURRIED" | "RETENTIVE" | "PREPARED" => reign.temper == :cautious
+    "MATCHMAKER" | "IMPROVER" | "INQUISITIVE" => reign.temper == :curious
+    "MAGNIFICENT" | "EXPENSIVE" | "OVERDRESSED" => reign.temper == :lavish
+    "MILD" | "HENPECKED" | "BROODY" => reign.temper == :fond
+    "SIMILAR" =>
+      annals.history.reigns.any(one => one.last < reign.first and one.temper == reign.temper)
+    else => false
+  }
+}
+
+table signs_of(temper: Temper) -> List<Text> {
+  :cautious => ["thunder"]
+  :curious  => ["introduce them", "people of ideas", "novelty"]
+  :lavish   => ["cracking of another", "vulgar", "spent weather"]
+  :fond     => ["speckled", "affection"]
+}
+
+fn audit_accession(annals: Annals, at: Int, text: Str) {
+  reign = annals.history.reigns[at]
+  keeper = annals.names.keepers[at]
+  house = annals.names.houses[reign.house]
+  before = annals.history.reigns.get(at - 1)?.ending
+  expect says(text, "{keeper.name} {house}")
+  expect says(text, "The first to bear") == (at == 0)
+  expect says_any(text, ["the crowd", "raised up", "seized", "Order was restored"])
+    == (before == :overthrown)
+  expect says_any(text, ["the election", "by a will", "The elders chose", "was elected"])
+    == (before == :died_without_heir)
+  expect says(text, "The Spoon passed") == (before == :died)
+
+  if before == :died {
+    child = if keeper.is_woman { "daughter" } else { "son" }
+    expect says(text, "passed to {annals.names.keepers[at - 1].name}'s {child}, {keeper.name}")
+    expect annals.history.reigns[at - 1].house == reign.house
+  } else {
+    expect annals.history.reigns[..at].all(earlier => annals.names.houses[earlier.house] != house)
+  }
+
+  for temper in Temper.all.filter(temper => says_any(text, signs_of(temper))) {
+    expect temper == reign.temper and says(text, "The {house}s")
+  }
+
+  expect not says(text, if keeper.is_woman { " he" } else { " she" })
+}
+
+fn audit_ending(annals: Annals, at: Int, text: Str) {
+  reign = annals.history.reigns[at]
+  keeper = annals.names.keepers[at]
+  expect says(text, match reign.ending {
+    :reigning => "{keeper.name} is Keeper still"
+    :overthrown => "In the famine of {reign.last} {keeper.name} was overthrown"
+    :died | :died_without_heir => "{keeper.name} died in {reign.last}"
+  })
+
+  expect says(text, "There was no heir") == (reign.ending == :died_without_heir)
+  expect not says(text, if keeper.is_woman { " he" } else { " she" })
+  if says_any(text, ["Nobody had starved", "bread every year"]) { expect was_fed(annals, reign) }
+}
