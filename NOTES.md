@@ -22,6 +22,8 @@
   behind any other strain, and shows only as speckles. Its return isn't a new breed, and has no notice.
 - A few of a hen's eggs show her habit. Weather that's late, strays or comes indoors misses the fields.
 - An egg that falls with the shelf, or goes off by itself, counts as cracked.
+- "Keeps well" is broken only by an egg that goes off by itself. A promise that's broken only in a
+  falling hoard is neither disproved nor said to have held.
 - The last cock, and the last hen to lay good rain or warmth, don't die until they're replaced.
 - A Keeper falls at the second famine after the reign's first ten years, or at once if rough weather
   wrecks the granary.

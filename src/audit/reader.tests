@@ -9,6 +9,12 @@ import /src/register { BirdId, Storm }
 // A dated paragraph, less its date, with the notice and the verdict on it that may follow.
 pub data Entry { year: Int, text: Text, notice: Text = "", verdict: Text = "" }
 
+pub type Kind = birth | disproof | other
+
+pub fn Entry.kind(self) -> Kind {
+  if @notice != "" { :birth } else if says(@text, "says the notice") { :disproof } else { :other }
+}
+
 pub data Chapter { heading: Text, accession: Text, entries: List<Entry>, ending: Text }
 
 pub data Annals {
@@ -35,6 +41,10 @@ pub fn Annals.new(seed: Int, hens: [Text] = []) -> Annals {
 }
 
 pub fn Annals.entries(self) -> List<Entry> { @chapters.flat_map(chapter => chapter.entries) }
+
+// Passages are left out only to keep within 2,000 words. No passage has 100, and the editor may
+// allow up to 100 too many for the dates, so a chronicle that's shorter than this is whole.
+pub fn Annals.may_be_abridged(self) -> Bool { @text.words().count() >= 1800 }
 
 pub fn Annals.bird(self, id: BirdId) -> Str { @names.bird(id) }
 

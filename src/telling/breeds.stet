@@ -28,7 +28,7 @@ pub fn passages(story: Story, seed: Int, edit voice: Voice) -> List<Passage> {
         importance: :great,
         text: disgrace(storm, title, promise, edit voice),
       })
-    } else if book.storms.any(storm => storm.weather == weather) {
+    } else if has_held(book, weather, promise) {
       after += vindication(edit voice)
     }
 
@@ -93,17 +93,22 @@ fn notice(
   )
 }
 
+// A brittle egg has kept well enough if it lasted until something else cracked it.
+fn breaks(storm: Storm, promise: Promise) -> Bool {
+  storm.habit == promise.broken_by and (promise != :keeping or storm.occasion == :by_itself)
+}
+
 // The first storm that was seen to break the promise. In a falling hoard, nobody could tell.
 fn disproof(book: Register, weather: Weather, promise: Promise) -> Storm? {
   book.storms.first_where(storm => {
-    storm.weather == weather
-      and storm.habit == promise.broken_by
-      and if promise == :keeping {
-        storm.occasion == :by_itself
-      } else {
-        storm.occasion != :shelf_fell
-      }
+    storm.weather == weather and breaks(storm, promise) and storm.occasion != :shelf_fell
   })
+}
+
+// The breed has been tried, and has never broken the promise, even unseen.
+fn has_held(book: Register, weather: Weather, promise: Promise) -> Bool {
+  trials = book.storms.filter(storm => storm.weather == weather)
+  not trials.is_empty() and not trials.any(storm => breaks(storm, promise))
 }
 
 fn disgrace(storm: Storm, title: Str, promise: Promise, edit voice: Voice) -> Text {

@@ -1,0 +1,91 @@
+// What the chronicle says of each new breed: its birth, its notice, and what became of the promise.
+import /src/register { BirdId, Storm }
+import /src/weather { Habit, Weather }
+import ./reader { Annals, Entry, says, says_any }
+
+test "each new breed is told as the record has it" (seed: Int) { audit(Annals.new(seed)) }
+
+test "a promise isn't said to have held if it was broken in a falling hoard" {
+  audit(Annals.new(each(10, 60, 77, 97)))
+}
+
+// What a reader takes each promise to rule out, and the words that report such a thing.
+table Pledge | word: Str        | fault: Habit | deeds: List<Text> {
+  punctual   | "Punctual"       | :tardy       | ["November", "the carols", "Christmas"]
+  gentle     | "Gentle"         | :violent     | ["the door", "a bullock", "six men"]
+  keeping    | "Keeps well"     | :brittle     | ["untouched", "broke out", "coughed"]
+  loyal      | "Never strays"   | :wandering   | ["over the hill", "coast road", "a pedlar"]
+  outdoor    | "Stays outdoors" | :intrusive   | ["bedroom", "evensong", "the dairy"]
+}
+
+// A brittle egg has kept well enough if it lasted until something else cracked it.
+fn Pledge.is_broken_by(self, storm: Storm) -> Bool {
+  storm.habit == @fault and (self != :keeping or storm.occasion == :by_itself)
+}
+
+const first_weathers: List<Weather> = [:drizzle, :sunshine, :gale, :thunder, :fog, :snow]
+
+fn audit(annals: Annals) {
+  entries = annals.entries()
+  var notices = 0, disproofs = 0
+  for weather in Weather.all.filter(weather => not first_weathers.has(weather)) {
+    first_hen = annals.history.book.birds.find_where(bird => bird.lays(weather)) else continue
+    [birth] = entries.filter(entry => says(entry.notice, "Lays {weather.noun}."))
+      else panic("a new breed has exactly one notice")
+    audit_birth(annals, BirdId(first_hen), birth)
+
+    reports = entries.filter(entry => {
+      entry.kind() == :disproof and says(entry.text, "the {weather.noun} of the")
+    })
+
+    audit_promise(annals, weather, birth, reports)
+    notices += 1
+    disproofs += reports.size
+  }
+
+  // There are none but those.
+  expect entries.count(entry => entry.notice != "") == notices
+  expect entries.count(entry => entry.kind() == :disproof) == disproofs
+}
+
+fn audit_birth(annals: Annals, id: BirdId, birth: Entry) {
+  book = annals.history.book
+  hen = book.birds[id]
+  egg = book.eggs[hen.egg else panic("no founder is of a new breed")]
+  name = annals.bird(id)
+  expect birth.year == hen.born
+  expect says_any(birth.text, [
+    "hatched {name},",
+    "person of {name}.",
+    "got {name},",
+    "{name} came forth",
+    "for {name},",
+  ])
+
+  expect says(birth.text, "the {hen.traits.from_dam.name} of {annals.bird(egg.dam)}")
+  expect says(birth.text, "the {hen.traits.from_sire.name} of {annals.bird(egg.sire)}")
+  if says(birth.text, "spared") { expect says(birth.text, "an egg of {egg.weather.noun},") }
+}
+
+fn audit_promise(annals: Annals, weather: Weather, birth: Entry, reports: [Entry]) {
+  [pledge] = Pledge.all.filter(one => says(birth.notice, "HABIT: {one.word}."))
+    else panic("a notice makes exactly one promise")
+  storms = annals.history.book.storms.filter(storm => storm.weather == weather)
+  breaches = storms.filter(storm => pledge.is_broken_by(storm))
+  if birth.verdict != "" {
+    expect says_any(birth.verdict, ["has held", "searched the rolls", "as stated"])
+    expect not storms.is_empty() and breaches.is_empty()
+  }
+
+  // A breach in a falling hoard goes unseen.
+  seen = breaches.first_where(storm => storm.occasion != :shelf_fell)
+  if not annals.may_be_abridged() { expect reports.is_empty() == (seen is none) }
+  expect reports.size <= 1
+  for report in reports {
+    title = birth.notice.cut_text(" Lays ").0
+    expect report.year == seen?.year
+    expect report.text.upper_ascii().contains("{weather.noun.upper_ascii()} OF {title}")
+    expect says(report.text, "\"{pledge.word},\" says the notice.")
+    expect says_any(report.text, pledge.deeds)
+  }
+}
