@@ -9,10 +9,19 @@ import /src/register { BirdId, Storm }
 // A dated paragraph, less its date, with the notice and the verdict on it that may follow.
 pub data Entry { year: Int, text: Text, notice: Text = "", verdict: Text = "" }
 
-pub type Kind = birth | disproof | other
+// Each kind of entry but a birth is known by a phrase. A birth is known by its notice.
+pub table Kind    | mark: Str? {
+  birth           | none
+  disproof        | "says the notice"
+  snow_lost       | "one snow egg left"
+  snow_found      | "it snowed"
+  snow_lost_again | "the last snow egg was spent"
+  other           | none
+}
 
 pub fn Entry.kind(self) -> Kind {
-  if @notice != "" { :birth } else if says(@text, "says the notice") { :disproof } else { :other }
+  if @notice != "" { return :birth }
+  Kind.all.first_where(kind => kind.mark is some(mark) and says(@text, mark)) else :other
 }
 
 pub data Chapter { heading: Text, accession: Text, entries: List<Entry>, ending: Text }
@@ -40,6 +49,14 @@ pub fn Annals.new(seed: Int, hens: [Text] = []) -> Annals {
   }
 }
 
+// A chronicle that's kept for a rare passage, which random seeds might miss. If a change to the
+// history takes that passage away, find another seed that has it.
+pub fn Annals.saying(seed: Int, phrase: Str) -> Annals {
+  annals = Annals.new(seed)
+  expect says(annals.text, phrase)
+  annals
+}
+
 pub fn Annals.entries(self) -> List<Entry> { @chapters.flat_map(chapter => chapter.entries) }
 
 // Passages are left out only to keep within 2,000 words. No passage has 100, and the editor may
@@ -47,6 +64,10 @@ pub fn Annals.entries(self) -> List<Entry> { @chapters.flat_map(chapter => chapt
 pub fn Annals.may_be_abridged(self) -> Bool { @text.words().count() >= 1800 }
 
 pub fn Annals.bird(self, id: BirdId) -> Str { @names.bird(id) }
+
+pub fn Annals.keeper_in(self, year: Int) -> Str {
+  @names.keepers[@history.reigns.count(reign => reign.last < year)].name
+}
 
 pub fn Annals.storms_in(self, year: Int) -> List<Storm> {
   @history.book.storms.filter(storm => storm.year == year)

@@ -6,10 +6,15 @@ import ./reader { Annals, Chapter, says, says_any }
 test "each chapter tells its reign as the record has it" (seed: Int) { audit(Annals.new(seed)) }
 
 test "so do the chapters of unusual reigns" {
-  (seed, words) = each((69, "In the famine of 300"), (4, "THE SIMILAR"), (20, "THE RECENT"))
-  annals = Annals.new(seed)
-  expect annals.text.contains(words)
-  audit(annals)
+  (seed, phrase) = each(
+    (69, "In the famine of 300"),
+    (55, "Keeper in"),
+    (4, "THE SIMILAR"),
+    (20, "THE RECENT"),
+    (97, "THE BRIEF"),
+  )
+
+  audit(Annals.saying(seed, phrase))
 }
 
 fn audit(annals: Annals) {

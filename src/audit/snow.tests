@@ -1,0 +1,108 @@
+// What the chronicle says of the snow: its loss, its return and its pedigree.
+import /src/register { BirdId, Storm }
+import /src/weather { Habit }
+import /src/words
+import ./reader { Annals, Entry, says, says_any }
+
+test "the snow is lost and found as the record has it" (seed: Int) { audit(Annals.new(seed)) }
+
+test "so it is when the snow misbehaves, or the child is very old" {
+  (seed, phrase) = each(
+    (20, "it snowed, some months late"),
+    (66, "it snowed, in the scullery"),
+    (180, "it snowed, on Nether Sopping"),
+    (57, "went off by itself"),
+    (100, "Some was carried to the grave"),
+    (658, "who was ninety-six"),
+    (387, "after ninety-one years it snowed"),
+    (42, "eight months late"),
+    (4, "dug her out"),
+    (16, "It fell on Nether Sopping"),
+    (35, "in her bedroom"),
+    (0, "the same page twice"),
+  )
+
+  audit(Annals.saying(seed, phrase))
+}
+
+const first_snow_hen = BirdId(5)
+
+fn audit(annals: Annals) {
+  entries = annals.entries()
+  losses = entries.filter(entry => entry.kind() == :snow_lost)
+  returns = entries.filter(entry => entry.kind() == :snow_found)
+  relapses = entries.filter(entry => entry.kind() == :snow_lost_again)
+
+  // The last egg, and all the snow that there has been since.
+  snows = annals.history.book.storms.filter(storm => storm.weather == :snow)
+  since = snows[(snows.find_where(storm => storm.occasion == :child) else snows.size)..]
+  expect losses.map(entry => entry.year) == since.first_items(1).map(storm => storm.year)
+  expect returns.map(entry => entry.year)
+    == since.first_items(2)[losses.size..].map(storm => storm.year)
+  if losses is [loss] { audit_loss(annals, loss, since[0]) }
+  if returns is [back] {
+    audit_return(annals, back, since[0], since[1])
+    audit_witness(losses[0], back, since[1])
+  }
+
+  again = since[min(2, since.size)..].filter(storm => storm.occasion == :child).first_items(1)
+  if not (relapses.is_empty() and annals.may_be_abridged()) {
+    expect relapses.map(entry => entry.year) == again.map(storm => storm.year)
+  }
+}
+
+table signs_of_loss(habit: Habit) -> List<Text> {
+  :steady or :brittle => ["until Thursday", "without a sound", "perfectly happy"]
+  :tardy              => ["months late"]
+  :violent            => ["dug her out"]
+  :wandering          => ["fell on Nether Sopping"]
+  :intrusive          => ["in her bedroom"]
+}
+
+fn audit_loss(annals: Annals, loss: Entry, lost: Storm) {
+  expect says(loss.text, ". {annals.keeper_in(lost.year)} heard the council")
+  expect says_any(loss.text, signs_of_loss(lost.habit))
+}
+
+fn audit_return(annals: Annals, back: Entry, lost: Storm, found: Storm) {
+  hen = annals.history.book.eggs[found.egg].dam
+  expect back.text.starts_with("an egg of {annals.bird(hen)}, a speckled hen")
+  expect says(back.text, "was opened") == (found.occasion != :by_itself)
+  expect says(back.text, "after {words.counted(found.year - lost.year, "year")} it snowed")
+  expect says(back.text, "months late") == (found.habit == :tardy)
+  expect says(back.text, "on Nether Sopping") == (found.habit == :wandering)
+  expect says(back.text, "in the scullery") == (found.habit == :intrusive)
+
+  (_, some(rest)) = back.text.cut_text("She was the ") else panic("no pedigree")
+  (pedigree, some(_)) = rest.cut_text(", who laid the first snow") else panic("no founder")
+  audit_pedigree(annals, hen, pedigree)
+}
+
+// Follows "daughter of Norman, son of Blanche" up the register, a parent at a time.
+fn audit_pedigree(annals: Annals, hen: BirdId, pedigree: Str) {
+  book = annals.history.book
+  var bird = hen
+  for link in pedigree.split_text(", ") {
+    (relation, some(name)) = link.cut_text(" of ") else panic("not a link in a pedigree")
+    expect relation == if book.birds[bird].sex == :hen { "daughter" } else { "son" }
+
+    egg = book.eggs[book.birds[bird].egg else panic("a founder has no parents")]
+    bird = [egg.dam, egg.sire].first_where(parent => annals.bird(parent) == name)
+      else panic("{name} isn't a parent")
+    expect book.birds[bird].traits.carries(:snow)
+  }
+
+  expect bird == first_snow_hen
+  expect book.eggs.first_where(egg => egg.weather == :snow)?.dam == bird
+}
+
+// The child is the same child, and has aged with the calendar.
+fn audit_witness(loss: Entry, back: Entry, found: Storm) {
+  (before, some(_)) = loss.text.cut_text(", aged six,") else panic("no child")
+  child = before.cut_last(' ').1 else panic("no name")
+  age = 6 + back.year - loss.year
+  expect says(back.text, "{child}, who was {words.number(age)},") == (age <= 96)
+  expect says(back.text, "the grave of {child},") == (age > 96)
+  expect says_any(back.text, ["went out in it", "It lay longest"])
+    == (found.habit is not :wandering | :intrusive)
+}
