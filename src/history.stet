@@ -43,6 +43,11 @@ pub fn History.new(seed: Int) -> History {
 
 pub fn History.outcome_in(self, year: Int) -> Outcome { @outcomes[year - 1] }
 
+// What was in the granary as the year began.
+pub fn History.stores_before(self, year: Int) -> Int {
+  if year == 1 { first_stores } else { @outcome_in(year - 1).stores }
+}
+
 // The position of the reign that includes this year.
 pub fn History.reign_in(self, year: Int) -> Int {
   @reigns.find_where(reign => reign.includes(year)) else panic("the reigns cover every year")
@@ -79,7 +84,7 @@ fn History.play_year(edit self, year: Int, temper: Temper, edit rng: random.Rng)
     @flock.add(@book.hatch(egg, year), year, edit rng)
   }
 
-  stores = @outcomes.last()?.stores else first_stores
+  stores = @stores_before(year)
   for egg in keeper.choose_for_fields(temper, @book, stores) { @book.crack(egg, year, :fields) }
 
   if keeper.choose_for_ceremony(temper, @book, year) is some(egg) {

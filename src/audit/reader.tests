@@ -16,6 +16,8 @@ pub table Kind    | mark: Str? {
   snow_lost       | "one snow egg left"
   snow_found      | "it snowed"
   snow_lost_again | "the last snow egg was spent"
+  fallen_hoard    | "the high shelf held"
+  famine          | "The barley"
   other           | none
 }
 
@@ -64,6 +66,8 @@ pub fn Annals.entries(self) -> List<Entry> { @chapters.flat_map(chapter => chapt
 pub fn Annals.may_be_abridged(self) -> Bool { @text.words().count() >= 1800 }
 
 pub fn Annals.bird(self, id: BirdId) -> Str { @names.bird(id) }
+
+pub fn Annals.layer(self, storm: Storm) -> Str { @bird(@history.book.eggs[storm.egg].dam) }
 
 pub fn Annals.keeper_in(self, year: Int) -> Str {
   @names.keepers[@history.reigns.count(reign => reign.last < year)].name

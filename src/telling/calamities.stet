@@ -1,7 +1,7 @@
 // Famines and fallen hoards, each traced to the eggs that caused it.
 import /src/flock { Need }
-import /src/harvest { Blight }
-import /src/register { Storm }
+import /src/harvest { Blight, Exposure }
+import /src/register { BirdId, Storm }
 import ./passage { Passage }
 import ./story { Story, neighbours, tally }
 import ./voice { Voice }
@@ -133,15 +133,19 @@ fn shortage(story: Story, year: Int, need: Need, edit voice: Voice) -> Text {
     }
 
     lapse = voice.phrase(storm.habit.name, lapses)
-    return "the {storm.weather.noun} of {layer(story, storm)}, on which all depended, {lapse}."
+    stakes = if would_have_fed(story, storm) { ", on which all depended," } else { "" }
+    return "the {storm.weather.noun} of {layer(story, storm)}{stakes} {lapse}."
   }
 
   // Every egg did its duty, so there were too few.
-  for bird in book.birds.filter(bird => bird.born == year) {
+  for id: BirdId, bird in book.birds {
+    if bird.born != year { continue }
     weather = book.eggs[bird.egg else continue].weather
     if need.is_well_met_by(weather) {
       prize = if bird.sex == :cock {
         "It was a cockerel."
+      } else if not book.eggs.any(egg => egg.dam == id) {
+        "The hen has not been known to lay."
       } else if bird.lays(weather) {
         "The hen was excellent, and a year too late."
       } else {
@@ -156,6 +160,18 @@ fn shortage(story: Story, year: Int, need: Need, edit voice: Voice) -> Text {
   wanted = if need == :water { "wet" } else { "warm" }
   if useful.is_empty() { return "nothing was cracked to {wanted} the fields." }
   "the fields had only {tally(useful)} to {wanted} them."
+}
+
+// Whether there would have been no famine, had this storm reached the fields.
+fn would_have_fed(story: Story, missed: Storm) -> Bool {
+  had = harvest.exposure_to(story.history.book.storms_in(missed.year))
+  exposure = Exposure {
+    water: had.water + missed.weather.water,
+    warmth: had.warmth + missed.weather.warmth,
+    harm: had.harm + missed.weather.harm,
+  }
+
+  not harvest.outcome(story.history.stores_before(missed.year), exposure).is_famine
 }
 
 fn layer(story: Story, storm: Storm) -> Str { story.bird(story.history.book.eggs[storm.egg].dam) }
