@@ -9,7 +9,7 @@ import /src/register { BirdId, Storm }
 // A dated paragraph, less its date, with the notice and the verdict on it that may follow.
 pub data Entry { year: Int, text: Text, notice: Text = "", verdict: Text = "" }
 
-// Each kind of entry but a birth is known by a phrase. A birth is known by its notice.
+// A birth is known by its notice, and any other entry by the first of these phrases that it has.
 pub table Kind    | mark: Str? {
   birth           | none
   disproof        | "says the notice"
@@ -18,12 +18,16 @@ pub table Kind    | mark: Str? {
   snow_lost_again | "the last snow egg was spent"
   fallen_hoard    | "the high shelf held"
   famine          | "The barley"
-  other           | none
+  last_founder    | "the last of the first hens"
+  best_gamble     | "who repaid it"
+  oldest_egg      | "the back of the shelf"
+  ceremony        | "was cracked"
 }
 
 pub fn Entry.kind(self) -> Kind {
   if @notice != "" { return :birth }
-  Kind.all.first_where(kind => kind.mark is some(mark) and says(@text, mark)) else :other
+  Kind.all.first_where(kind => kind.mark is some(mark) and says(@text, mark))
+    else panic("no test checks this entry: {@text}")
 }
 
 pub data Chapter { heading: Text, accession: Text, entries: List<Entry>, ending: Text }

@@ -1,0 +1,95 @@
+// What the chronicle says of eminent birds and state occasions.
+import /src/register { BirdId, Ceremony, Egg }
+import /src/weather { Weather }
+import /src/words
+import ./reader { Annals, Entry, says, says_any }
+
+test "each anecdote happened as it's told" (seed: Int) { audit(Annals.new(seed)) }
+
+test "so did the unusual ones" {
+  (seed, phrase) = each((64, "Nobody had asked her to"), (19, "I have her portrait"))
+  audit(Annals.saying(seed, phrase))
+}
+
+fn audit(annals: Annals) {
+  for entry in annals.entries() {
+    match entry.kind() {
+      :last_founder => audit_last_founder(annals, entry)
+      :best_gamble => audit_gamble(annals, entry)
+      :oldest_egg => audit_old_egg(annals, entry)
+      :ceremony => audit_ceremony(annals, entry)
+      // Each of these has its own file. A new kind needs an audit before it's listed here.
+      :birth | :disproof | :snow_lost | :snow_found | :snow_lost_again | :fallen_hoard
+        | :famine => {}
+    }
+  }
+}
+
+fn eggs_of(annals: Annals, hen: BirdId) -> List<Egg> {
+  annals.history.book.eggs.filter(egg => egg.dam == hen)
+}
+
+fn audit_last_founder(annals: Annals, entry: Entry) {
+  deaths = annals.history.deaths
+  hens = List.filled_by(6, at => BirdId(at))
+  [hen] = hens.filter(one => entry.text.starts_with("died {annals.bird(one)},"))
+    else panic("not a first hen: {entry.text}")
+  expect deaths.get(hen) == entry.year
+  expect hens.all(other => deaths.get(other) is some(year) and year <= entry.year)
+
+  eggs = eggs_of(annals, hen)
+  expect says(
+    entry.text,
+    "the state {words.counted(eggs.size, "egg")} of {eggs[0].weather.noun} and",
+  )
+}
+
+// The year's one chick, and the egg that it came from.
+fn hatching_in(annals: Annals, year: Int) -> (BirdId, Egg) {
+  book = annals.history.book
+  at = book.birds.find_where(bird => bird.born == year) else panic("nothing was hatched in {year}")
+  (BirdId(at), book.eggs[book.birds[at].egg else panic("no founder was hatched")])
+}
+
+fn audit_gamble(annals: Annals, entry: Entry) {
+  (hen, egg) = hatching_in(annals, entry.year)
+  repaid = eggs_of(annals, hen)
+  weather = repaid[0].weather
+  expect says(entry.text, "an egg of {egg.weather.noun}, and hatched from it {annals.bird(hen)},")
+  expect says(entry.text, "repaid it with {words.number(repaid.size)} of {weather.noun}.")
+  if says(entry.text, "She was speckled") { expect egg.chick.traits.carries(:snow) }
+  if says(entry.text, "her portrait") { expect weather == :drizzle }
+  if says(entry.text, "not devoted to drizzle") { expect weather != :drizzle }
+}
+
+fn audit_old_egg(annals: Annals, entry: Entry) {
+  (bird, egg) = hatching_in(annals, entry.year)
+  wait = words.counted(entry.year - egg.laid, "year")
+  expect entry.text.starts_with("an egg of {egg.weather.noun} was hatched after {wait} at")
+  expect says(entry.text, "Out came {annals.bird(bird)},")
+  expect says(entry.text, "a cockerel") == (egg.chick.sex == :cock)
+}
+
+// The words for the occasion, and for what comes of harmful weather at it.
+table signs_of(ceremony: Ceremony) -> (Text, Text) {
+  :wedding       => ("wedding", "more of the same")
+  :funeral       => ("funeral", "buried again")
+  :bishop        => ("the Bishop", "by letter")
+  :tax_collector => ("tax collector", "as sea")
+  :invasion      => ("the army", "fled")
+  :wager         => ("a bet", "consciousness")
+  :feast         => ("the Feast", "involuntary")
+}
+
+fn audit_ceremony(annals: Annals, entry: Entry) {
+  [storm] = annals.storms_in(entry.year).filter(one => one.occasion is :ceremony(_))
+    else panic("no ceremony was held in {entry.year}")
+  :ceremony(ceremony) = storm.occasion else panic("it was just found to be one")
+  (purpose, mishap) = signs_of(ceremony)
+  expect entry.text.starts_with("an egg of {storm.weather.noun} was cracked")
+  expect says(entry.text, purpose)
+  expect says(entry.text, mishap) == (storm.weather.harm > 0)
+
+  // The crowd saw it there and then, and nobody was starving.
+  expect storm.habit == :steady and not annals.is_famine(entry.year)
+}

@@ -1,0 +1,78 @@
+// What the chronicle says in its opening and in its reckoning.
+import /src/register { BirdId }
+import /src/words
+import ./reader { Annals, says }
+
+test "the opening and the reckoning agree with the record" (seed: Int) {
+  annals = Annals.new(seed)
+  expect says(annals.prologue, "raised from seed {seed}")
+  audit(annals)
+}
+
+test "so does each account of the snow's prospects" {
+  (seed, phrase) = each(
+    (0, "lays snow, and I am civil"),
+    (2, "There is snow on the shelf"),
+    (3, "not a speckled bird left"),
+    (81, "The yard contains one speckled bird"),
+  )
+
+  audit(Annals.saying(seed, phrase))
+}
+
+fn audit(annals: Annals) {
+  audit_founders(annals)
+  audit_counts(annals)
+  audit_prospects(annals)
+}
+
+fn audit_founders(annals: Annals) {
+  birds = annals.history.book.birds
+  names = List.filled_by(7, at => annals.bird(BirdId(at)))
+  expect says(
+    annals.prologue,
+    "there were six hens. {names[0]} laid drizzle, {names[1]} sunshine, {names[2]} gale, "
+      + "{names[3]} thunder, {names[4]} fog and {names[5]} snow. There was also a cock, {names[6]},",
+  )
+
+  expect birds.count(bird => bird.egg is none) == 7 and birds[6].sex == :cock
+  expect birds[..6].all(bird => bird.sex == :hen)
+  expect birds[..6].map(bird => bird.traits.weather())
+    == [:drizzle, :sunshine, :gale, :thunder, :fog, :snow]
+}
+
+fn audit_counts(annals: Annals) {
+  eggs = annals.history.book.eggs
+  cracked = words.number(eggs.count(egg => egg.fate is :cracked(_)))
+  hatched = words.number(eggs.count(egg => egg.fate is :hatched(_)))
+  waiting = words.counted(eggs.count(egg => egg.fate is :shelved), "egg")
+  famines =
+    words.counted(List.filled_by(300, at => at + 1).count(year => annals.is_famine(year)), "year")
+  expect says(
+    annals.reckoning,
+    "In 300 years there were laid {words.number(eggs.size)} eggs, of which {cracked} were cracked "
+      + "and {hatched} hatched, leaving {waiting} on the shelf. We have had {famines} of famine.",
+  )
+}
+
+fn audit_prospects(annals: Annals) {
+  book = annals.history.book
+  living = List
+    .filled_by(book.birds.size, at => BirdId(at))
+    .filter(id => not annals.history.deaths.has(id))
+  layers = living.filter(id => book.birds[id].lays(:snow))
+  speckled = living.count(id => book.birds[id].traits.carries(:snow))
+  text = annals.reckoning
+  if not layers.is_empty() {
+    expect layers.any(hen => says(text, "of famine. {annals.bird(hen)} lays snow,"))
+  } else if book.eggs.any(egg => egg.weather == :snow and egg.fate is :shelved) {
+    expect says(text, "There is snow on the shelf")
+  } else if speckled == 0 {
+    expect says(text, "There is no snow, and not a speckled bird left.")
+  } else {
+    expect says(
+      text,
+      "There is no snow. The yard contains {words.counted(speckled, "speckled bird")},",
+    )
+  }
+}
