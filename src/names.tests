@@ -17,6 +17,26 @@ test "a first hen's name passes to her eldest daughter" (seed: Int) {
   expect Names.new(history, seed, ["Mabel"]).birds.find("Mabel II") == eldest
 }
 
+test "it goes on from eldest daughter to eldest daughter, and to no other bird" (seed: Int) {
+  history = History.new(seed)
+  book = history.book
+  given: List<Text> = ["Alpha", "Beta", "Gamma", "Delta", "Epsilon", "Zeta"]
+  names = Names.new(history, seed, given)
+  for founder, name in given {
+    var heiress: Int? = founder, generations = 0
+    while heiress is some(hen) {
+      generations += 1
+      expect names.birds[hen]
+        == if generations == 1 { name } else { "{name} {words.roman(generations)}" }
+      heiress = book.birds.find_where(bird => {
+        bird.sex == :hen and bird.egg is some(egg) and Int(book.eggs[egg].dam) == hen
+      })
+    }
+
+    expect names.birds.count(bird => bird.starts_with(name)) == generations
+  }
+}
+
 expect checked(["  Old   Meg "]) == ["Old Meg"]
 expect checked(["a", "b", "c", "d", "e", "f"]).size == 6
 expect checked(["a", "b", "c", "d", "e", "f", "g"]) fails :too_many

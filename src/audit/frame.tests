@@ -9,7 +9,16 @@ test "the opening and the reckoning agree with the record" (seed: Int) {
   audit(annals)
 }
 
-test "so does each account of the snow's prospects" {
+test "each given name goes to the hen in its place" (seed: Int) {
+  annals = Annals.new(seed, ["Old Meg", "Agnes II", "Agnes", "Horace", "Zoë", "Blanche"])
+  expect says(
+    annals.prologue,
+    "Old Meg laid drizzle, Agnes II sunshine, Agnes gale, Horace thunder, Zoë fog and Blanche snow.",
+  )
+  audit(annals)
+}
+
+test "each account of the snow's prospects is true" {
   (seed, phrase) = each(
     (0, "lays snow, and I am civil"),
     (2, "There is snow on the shelf"),
