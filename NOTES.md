@@ -34,5 +34,6 @@
   Names count as words, so a name of many words can crowd them out, or overrun that length.
 - The snow's return is the first snow after its loss, even if that's late, strays or comes indoors.
 - A first hen's name passes from eldest daughter to eldest daughter, with a regnal number.
+- No two houses share a name. After the thirteenth, the surnames come round again with "Fitz".
 - A given name can't be blank, hold control characters, or match another apart from case.
 - `--out` replaces a file that's already there.

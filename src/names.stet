@@ -64,7 +64,7 @@ pub fn Names.new(history: History, seed: Int, given: [Text]) -> Names {
     is_woman = rng.below(2) == 0
     name = if is_woman { female.draw() } else { male.draw() }
     keepers.push(Person { name: numbered(name, edit taken), is_woman })
-    if reign.house == houses.size { houses.push(families.draw()) }
+    if reign.house == houses.size { houses.push(surname(edit families)) }
   }
 
   Names { birds: name_birds(history.book, chosen, edit rng), keepers, houses }
@@ -107,6 +107,12 @@ fn name_birds(book: Register, given: [Text], edit rng: random.Rng) -> List<Text>
   }
 
   names
+}
+
+// Two houses mustn't be mistaken for one, so a surname gains a prefix each time it comes round.
+fn surname(edit families: Pool) -> Text {
+  rounds = families.drawn / families.names.size
+  "Fitz".repeat(rounds) + families.draw()
 }
 
 // Adds a regnal number if the name has been used before.

@@ -17,6 +17,12 @@ test "so do the chapters of unusual reigns" {
   audit(Annals.saying(seed, phrase))
 }
 
+test "houses have different names, even when there are more houses than surnames" {
+  annals = Annals.new(each(5820, 8628))
+  expect annals.names.houses.size > 13
+  audit(annals)
+}
+
 fn audit(annals: Annals) {
   expect annals.chapters.size == annals.history.reigns.size
   for at, chapter in annals.chapters {
