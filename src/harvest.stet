@@ -23,7 +23,31 @@ pub fn reaches_fields(storm: Storm) -> Bool {
   }
 }
 
+// What one storm does to the fields.
+pub spec fn is_felt(storm: Storm) -> Bool { storm.habit is not :tardy | :wandering | :intrusive }
+
+pub spec fn water_of(storm: Storm) -> Int {
+  if is_felt(storm) { storm.weather.water } else { 0 }
+}
+
+pub spec fn warmth_of(storm: Storm) -> Int {
+  if is_felt(storm) { storm.weather.warmth } else { 0 }
+}
+
+pub spec fn harm_of(storm: Storm) -> Int {
+  if storm.habit == :violent {
+    storm.weather.harm + 3
+  } else if is_felt(storm) {
+    storm.weather.harm
+  } else {
+    0
+  }
+}
+
 pub fn exposure_to(storms: [Storm]) -> Exposure {
+  claim result.water == storms.sum(storm => water_of(storm))
+  claim result.warmth == storms.sum(storm => warmth_of(storm))
+  claim result.harm == storms.sum(storm => harm_of(storm))
   claim if storms.is_empty() { result == Exposure {} }
 
   felt = storms.filter(reaches_fields)
@@ -34,11 +58,26 @@ pub fn exposure_to(storms: [Storm]) -> Exposure {
   }
 }
 
+// A sheaf is lost for each unit of harm past two, and each of water that's over three past warmth.
+pub spec fn sheaves_from(water: Int, warmth: Int, harm: Int) -> Int {
+  max(min(min(water, warmth), 4) - max(harm - 2, 0) - max(water - warmth - 3, 0), 0)
+}
+
 // Barley grows by whichever it has less of, water or warmth.
 pub fn reap(exposure: Exposure) -> Harvest {
   claim 0 <= result.sheaves <= best_harvest
   claim (result.blight is not none) == (result.sheaves < sheaves_eaten)
   claim if exposure.water == 0 or exposure.warmth == 0 { result.sheaves == 0 }
+  claim result.sheaves == sheaves_from(exposure.water, exposure.warmth, exposure.harm)
+
+  // A failure is never blamed on something that didn't happen.
+  claim match result.blight {
+    some(:drought) => exposure.water < 2
+    some(:gloom) => exposure.warmth < 2
+    some(:flood) => exposure.water > exposure.warmth + 3
+    some(:flattening) => exposure.harm > 2
+    none => true
+  }
 
   grown = min(min(exposure.water, exposure.warmth), best_harvest)
   drowned = max(exposure.water - exposure.warmth - ruinous_excess + 1, 0)
@@ -57,12 +96,22 @@ pub fn reap(exposure: Exposure) -> Harvest {
   Harvest { sheaves, blight }
 }
 
+// The valley eats two sheaves, and stores up to six. Twelve units of harm wreck the granary.
+pub spec fn follows_from(year: Outcome, stores: Int, water: Int, warmth: Int, harm: Int) -> Bool {
+  food = sheaves_from(water, warmth, harm) + if harm >= 12 { 0 } else { stores }
+  year.harvest.sheaves == sheaves_from(water, warmth, harm)
+    and year.is_granary_wrecked == (harm >= 12)
+    and year.is_famine == (food < 2)
+    and year.stores == if food < 2 { 0 } else { min(food - 2, 6) }
+}
+
 pub fn outcome(stores: Int, exposure: Exposure) -> Outcome {
   require stores >= 0
   claim result.harvest == reap(exposure)
   claim result.is_famine
     == (result.harvest.sheaves + (if result.is_granary_wrecked { 0 } else { stores })
       < sheaves_eaten)
+  claim follows_from(result, stores, exposure.water, exposure.warmth, exposure.harm)
 
   // Grain never comes from nowhere, and nobody starves while there's any left.
   claim 0 <= result.stores <= stores + result.harvest.sheaves
@@ -84,9 +133,19 @@ pub fn outcome(stores: Int, exposure: Exposure) -> Outcome {
   }
 }
 
+// The last of these years is a famine that wrecked the granary, or is at least the second famine
+// after the first ten years.
+pub spec fn ends_in_overthrow(reign: [Outcome]) -> Bool {
+  last = reign.last() else return false
+  last.is_famine
+    and (last.is_granary_wrecked
+      or (reign.size > 10 and reign[10..].count(year => year.is_famine) >= 2))
+}
+
 // `reign` has the outcome of each of the Keeper's years so far. The valley forgives one famine,
 // unless the granary was wrecked.
 pub fn is_overthrown(reign: [Outcome]) -> Bool {
+  claim result == ends_in_overthrow(reign)
   claim if result { reign.last() is some(last) and last.is_famine }
 
   this_year = reign.last() else return false
