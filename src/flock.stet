@@ -74,6 +74,9 @@ pub fn Flock.lay(
   year: Int,
   edit rng: random.Rng,
 ) {
+  claim book.storms == old book.storms
+  claim if (old book).is_kept_up_to(year) { book.is_kept_up_to(year) }
+
   for dam in @living(book, bird => bird.sex == :hen) {
     weather = book.birds[dam].traits.weather()
     is_hidden = is_hoarding and weather.is_rough()

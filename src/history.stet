@@ -3,7 +3,7 @@ import random
 import ./flock { Flock }
 import ./harvest { Outcome }
 import ./keeper { Temper }
-import ./register { BirdId, Ceremony, Register }
+import ./register { BirdId, Ceremony, Register, Storm }
 
 pub const last_year = 300
 const first_stores = 4
@@ -24,6 +24,23 @@ pub type History {
   pub readonly deaths: Map<BirdId, Int> = Map(),
   pub readonly outcomes: List<Outcome> = [],
   pub readonly reigns: List<Reign> = [],
+}
+  // Every storm belongs to a year that has been played, and no egg is spent before it's laid.
+  claim @book.is_kept_up_to(@outcomes.size)
+  // Each year's harvest and famine follow from its own storms, and from last year's granary.
+  claim every at in 0..@outcomes.size {
+    is_accounted_for(@outcomes, at, register.of_year(@book.storms, at + 1))
+  }
+
+spec fn is_accounted_for(outcomes: [Outcome], at: Int, storms: [Storm]) -> Bool {
+  outcome = outcomes.get(at) else return false
+  harvest.follows_from(
+    outcome,
+    stores: outcomes.get(at - 1)?.stores else 4,
+    water: storms.sum(storm => harvest.water_of(storm)),
+    warmth: storms.sum(storm => harvest.warmth_of(storm)),
+    harm: storms.sum(storm => harvest.harm_of(storm)),
+  )
 }
 
 pub fn History.new(seed: Int) -> History {
@@ -76,6 +93,11 @@ fn History.play_reign(edit self, house: Int, temper: Temper, edit rng: random.Rn
 }
 
 fn History.play_year(edit self, year: Int, temper: Temper, edit rng: random.Rng) {
+  proved require year == @outcomes.size + 1
+  claim @outcomes.size == year and @outcomes[..year - 1] == old @outcomes
+
+  stores = @stores_before(year)
+  prove @book.is_kept_up_to(year)
   sires = keeper.choose_sires(temper, @book, @flock)
   @flock.lay(edit @book, sires, temper.hoards, year, edit rng)
 
@@ -84,8 +106,12 @@ fn History.play_year(edit self, year: Int, temper: Temper, edit rng: random.Rng)
     @flock.add(@book.hatch(egg, year), year, edit rng)
   }
 
-  stores = @stores_before(year)
-  for egg in keeper.choose_for_fields(temper, @book, stores) { @book.crack(egg, year, :fields) }
+  for egg in keeper.choose_for_fields(temper, @book, stores) {
+    invariant @book.is_kept_up_to(year)
+    invariant register.differ_only_in(year, old @book.storms, @book.storms)
+
+    @book.crack(egg, year, :fields)
+  }
 
   if keeper.choose_for_ceremony(temper, @book, year) is some(egg) {
     @book.crack(egg, year, :ceremony(Ceremony.all[rng.below(Ceremony.all.size)]))
@@ -102,6 +128,9 @@ fn History.play_year(edit self, year: Int, temper: Temper, edit rng: random.Rng)
 }
 
 fn suffer_accidents(edit book: Register, year: Int, edit rng: random.Rng) {
+  claim register.differ_only_in(year, old book.storms, book.storms)
+  claim if (old book).is_kept_up_to(year) { book.is_kept_up_to(year) }
+
   for egg in book.shelved(egg => egg.habit == :brittle) {
     if rng.below(3) == 0 { book.crack(egg, year, :by_itself) }
   }

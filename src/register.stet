@@ -100,7 +100,33 @@ spec fn takes_after_parents(birds: [Bird], egg: Egg) -> Bool {
     and egg.chick.traits.could_come_from(dam.traits, sire.traits)
 }
 
+// Nothing has been laid or cracked after this year, and no egg was spent before it was laid.
+pub spec fn Register.is_kept_up_to(self, year: Int) -> Bool {
+  (every egg in @eggs { egg.laid <= year })
+    and (every storm in @storms { @was_laid_by(storm.egg, storm.year) and storm.year <= year })
+    and every bird in @birds {
+      if bird.egg is some(id) { @was_laid_by(id, bird.born) }
+    }
+}
+
+spec fn Register.was_laid_by(self, id: EggId, year: Int) -> Bool {
+  @eggs.get(Int(id)) is some(egg) and egg.laid <= year
+}
+
+pub spec fn of_year(storms: [Storm], year: Int) -> [Storm] {
+  storms.filter(storm => storm.year == year)
+}
+
+// Only this year's weather has changed, so the past can't have been rewritten.
+pub spec fn differ_only_in(year: Int, before: [Storm], after: [Storm]) -> Bool {
+  every other: Int {
+    if other != year { of_year(after, other) == of_year(before, other) }
+  }
+}
+
 pub fn Register.new(founders: [Chick]) -> Register {
+  claim result.is_kept_up_to(0)
+
   birds = founders.map(chick => Bird { sex: chick.sex, traits: chick.traits, born: 0, egg: none })
   Register { founder_count: birds.size, birds }
 }
@@ -115,6 +141,7 @@ pub fn Register.lay(
   require Int(dam) < @birds.size and @birds[dam].sex == :hen
   require Int(sire) < @birds.size and @birds[sire].sex == :cock
   claim @eggs.size == old @eggs.size + 1 and @eggs[..old @eggs.size] == old @eggs
+  claim if (old self).is_kept_up_to(year) { @is_kept_up_to(year) }
 
   mother = @birds[dam].traits
   chick = conceive(mother, @birds[sire].traits, edit rng)
@@ -139,6 +166,8 @@ fn conceive(dam: Traits, sire: Traits, edit rng: random.Rng) -> Chick {
 pub fn Register.crack(edit self, id: EggId, year: Int, occasion: Occasion) {
   require @is_shelved(id)
   claim @storms.size == old @storms.size + 1 and @eggs.size == old @eggs.size
+  claim if (old self).is_kept_up_to(year) { @is_kept_up_to(year) }
+  claim differ_only_in(year, old @storms, @storms)
 
   storm = Storm { egg: id, year, weather: @eggs[id].weather, habit: @eggs[id].habit, occasion }
   @eggs[id].fate = :cracked(@storms.size)
@@ -148,6 +177,7 @@ pub fn Register.crack(edit self, id: EggId, year: Int, occasion: Occasion) {
 pub fn Register.hatch(edit self, id: EggId, year: Int) -> BirdId {
   require @is_shelved(id)
   claim @birds.size == old @birds.size + 1 and @eggs.size == old @eggs.size
+  claim if (old self).is_kept_up_to(year) { @is_kept_up_to(year) }
 
   chick = @eggs[id].chick
   @eggs[id].fate = :hatched(@birds.size)
