@@ -31,6 +31,19 @@ pub type History {
   claim every at in 0..@outcomes.size {
     is_accounted_for(@outcomes, at, register.of_year(@book.storms, at + 1))
   }
+  // Each reign begins the year after the last one ends.
+  claim every at, reign in @reigns { reign.first == years_ruled(@reigns[..at]) + 1 }
+  // A Keeper is overthrown in the first year whose famines call for it, and in no other case.
+  claim every reign in @reigns { ends_as_deserved(@outcomes, reign) }
+
+spec fn years_ruled(reigns: [Reign]) -> Int { reigns.last()?.last else 0 }
+
+spec fn ends_as_deserved(outcomes: [Outcome], reign: Reign) -> Bool {
+  1 <= reign.first <= reign.last <= outcomes.size and every year in reign.first..=reign.last {
+    harvest.ends_in_overthrow(outcomes[reign.first - 1..year])
+      == (year == reign.last and reign.ending == :overthrown)
+  }
+}
 
 spec fn is_accounted_for(outcomes: [Outcome], at: Int, storms: [Storm]) -> Bool {
   outcome = outcomes.get(at) else return false
@@ -44,12 +57,16 @@ spec fn is_accounted_for(outcomes: [Outcome], at: Int, storms: [Storm]) -> Bool 
 }
 
 pub fn History.new(seed: Int) -> History {
+  claim result.outcomes.size == 300 and years_ruled(result.reigns) == 300
+
   var rng = random.stream(seed, 0)
   book = Register.new(flock.founders(edit rng))
   var history = History { flock: Flock.new(book, edit rng), book }
   tempers = rng.sample(Temper.all, Temper.all.size)
   var house = 0
   while history.outcomes.size < last_year {
+    invariant years_ruled(history.reigns) == history.outcomes.size <= last_year
+
     reign = history.play_reign(house, tempers[house % tempers.size], edit rng)
     if reign.ending != :died { house += 1 }
     history.reigns.push(reign)
@@ -71,9 +88,19 @@ pub fn History.reign_in(self, year: Int) -> Int {
 }
 
 fn History.play_reign(edit self, house: Int, temper: Temper, edit rng: random.Rng) -> Reign {
+  proved require @outcomes.size < last_year
+  claim result.first == old @outcomes.size + 1 and result.last == @outcomes.size <= last_year
+  claim ends_as_deserved(@outcomes, result)
+  claim @reigns == old @reigns
+
   first = @outcomes.size + 1
   last = min(first + rng.between(26, 48), last_year)
   for year in first..=last {
+    invariant @outcomes.size == year - 1
+    invariant every past in first..year {
+      not harvest.ends_in_overthrow(@outcomes[first - 1..past])
+    }
+
     @play_year(year, temper, edit rng)
     if harvest.is_overthrown(@outcomes[first - 1..]) {
       return Reign { house, temper, first, last: year, ending: :overthrown }
