@@ -14,7 +14,7 @@ import ./telling/voice { Voice }
 // About thirteen minutes, read aloud.
 const word_budget = 2000
 
-pub fn write(seed: Int, hen_names: [Text]) -> Text {
+pub fn write(seed: Int, hen_names: [Text]) -> Text uses nothing {
   story = Story.new(seed, hen_names)
   var voice = Voice.new(seed)
   passages = breeds.passages(story, seed, edit voice)

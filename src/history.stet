@@ -56,7 +56,7 @@ spec fn is_accounted_for(outcomes: [Outcome], at: Int, storms: [Storm]) -> Bool 
   )
 }
 
-pub fn History.new(seed: Int) -> History {
+pub fn History.new(seed: Int) -> History uses nothing {
   claim result.outcomes.size == 300 and years_ruled(result.reigns) == 300
 
   var rng = random.stream(seed, 0)

@@ -100,13 +100,21 @@ spec fn takes_after_parents(birds: [Bird], egg: Egg) -> Bool {
     and egg.chick.traits.could_come_from(dam.traits, sire.traits)
 }
 
-// Nothing has been laid or cracked after this year, and no egg was spent before it was laid.
+// Nothing has been laid or cracked after this year, the storms are in order, and no egg was spent
+// before it was laid.
 pub spec fn Register.is_kept_up_to(self, year: Int) -> Bool {
   (every egg in @eggs { egg.laid <= year })
+    and is_in_order(@storms)
     and (every storm in @storms { @was_laid_by(storm.egg, storm.year) and storm.year <= year })
     and every bird in @birds {
       if bird.egg is some(id) { @was_laid_by(id, bird.born) }
     }
+}
+
+pub spec fn is_in_order(storms: [Storm]) -> Bool {
+  every later, storm in storms {
+    every at in 0..later { storms[at].year <= storm.year }
+  }
 }
 
 spec fn Register.was_laid_by(self, id: EggId, year: Int) -> Bool {

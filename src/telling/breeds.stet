@@ -98,8 +98,27 @@ fn breaks(storm: Storm, promise: Promise) -> Bool {
   storm.habit == promise.broken_by and (promise != :keeping or storm.occasion == :by_itself)
 }
 
+// The claims' own account of a broken promise, which the code doesn't share.
+spec fn is_breach(storm: Storm, weather: Weather, promise: Promise) -> Bool {
+  storm.weather == weather and match promise {
+    :punctual => storm.habit == :tardy
+    :gentle => storm.habit == :violent
+    :keeping => storm.habit == :brittle and storm.occasion == :by_itself
+    :loyal => storm.habit == :wandering
+    :outdoor => storm.habit == :intrusive
+  }
+}
+
 // The first storm that was seen to break the promise. In a falling hoard, nobody could tell.
 fn disproof(book: Register, weather: Weather, promise: Promise) -> Storm? {
+  claim if result is some(storm) {
+    book.storms.has(storm) and is_breach(storm, weather, promise)
+  }
+
+  claim (result is none) == every storm in book.storms {
+    not is_breach(storm, weather, promise) or storm.occasion == :shelf_fell
+  }
+
   book.storms.first_where(storm => {
     storm.weather == weather and breaks(storm, promise) and storm.occasion != :shelf_fell
   })
@@ -107,6 +126,10 @@ fn disproof(book: Register, weather: Weather, promise: Promise) -> Storm? {
 
 // The breed has been tried, and has never broken the promise, even unseen.
 fn has_held(book: Register, weather: Weather, promise: Promise) -> Bool {
+  claim if result {
+    every storm in book.storms { not is_breach(storm, weather, promise) }
+  }
+
   trials = book.storms.filter(storm => storm.weather == weather)
   not trials.is_empty() and not trials.any(storm => breaks(storm, promise))
 }

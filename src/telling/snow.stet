@@ -1,4 +1,5 @@
 // How the snow was lost, and how it came back if it did.
+import /src/history { History }
 import /src/register { BirdId, Register, Storm }
 import /src/words
 import ./passage { Passage }
@@ -16,7 +17,7 @@ pub fn passages(story: Story, edit voice: Voice) -> List<Passage> {
     Passage { year: lost.year, importance: :essential, text: loss(story, lost, child, edit voice) },
   ]
 
-  found = snows.first_where(storm => storm.year > lost.year) else return told
+  found = first_snow_after(story.history, lost.year) else return told
   told.push(Passage {
     year: found.year,
     importance: :essential,
@@ -31,6 +32,21 @@ pub fn passages(story: Story, edit voice: Voice) -> List<Passage> {
   }
 
   told
+}
+
+fn first_snow_after(history: History, year: Int) -> Storm? {
+  claim if result is some(found) {
+    history.book.storms.has(found) and found.weather == :snow and found.year > year
+  }
+
+  // No snow of any kind fell in the years that are said to have had none.
+  claim every storm in history.book.storms {
+    if storm.weather == :snow and storm.year > year {
+      result is some(found) and found.year <= storm.year
+    }
+  }
+
+  history.book.storms.first_where(storm => storm.weather == :snow and storm.year > year)
 }
 
 fn loss(story: Story, storm: Storm, child: Str, edit voice: Voice) -> Text {
@@ -101,12 +117,27 @@ fn witness(child: Str, age: Int, snow: Storm) -> Text {
 
 // The line by which a speckled bird's snow came down, from that bird back to the first snow hen.
 fn descent(book: Register, bird: BirdId) -> List<BirdId> {
+  require Int(bird) < book.birds.size and book.birds[bird].traits.is_speckled()
+  claim result.first() == bird
+  claim result.last() is some(founder) and Int(founder) < book.founder_count
+  claim every id in result {
+    Int(id) < book.birds.size and book.birds[id].traits.carries(:snow)
+  }
+
+  claim every at in 1..result.size { is_parent(book, result[at], child: result[at - 1]) }
+
   egg = book.eggs[book.birds[bird].egg else return [bird]]
   elder = [egg.dam, egg.sire]
       .filter(parent => book.birds[parent].traits.is_speckled())
       .min_by(parent => Int(parent))
     else panic("a speckled bird has a speckled parent")
   [bird] + descent(book, elder)
+}
+
+spec fn is_parent(book: Register, parent: BirdId, child: BirdId) -> Bool {
+  bird = book.birds.get(Int(child)) else return false
+  id = bird.egg else return false
+  book.eggs.get(Int(id)) is some(egg) and (egg.dam == parent or egg.sire == parent)
 }
 
 // Where the snow stands at the end of the chronicle.
