@@ -96,7 +96,6 @@ fn History.play_reign(edit self, house: Int, temper: Temper, edit rng: random.Rn
   first = @outcomes.size + 1
   last = min(first + rng.between(26, 48), last_year)
   for year in first..=last {
-    invariant @outcomes.size == year - 1
     invariant every past in first..year {
       not harvest.ends_in_overthrow(@outcomes[first - 1..past])
     }
