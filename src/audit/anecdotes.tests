@@ -2,13 +2,19 @@
 import /src/register { BirdId, Ceremony, Egg }
 import /src/weather { Weather }
 import /src/words
-import ./reader { Annals, Entry, says, says_any }
+import ./reader { Annals, Entry, Kind, says, says_any }
 
 test "each anecdote happened as it's told" (seed: Int) { audit(Annals.new(seed)) }
 
 test "so did the unusual ones" {
   (seed, phrase) = each((64, "Nobody had asked her to"), (19, "I have her portrait"))
   audit(Annals.saying(seed, phrase))
+}
+
+// A chronicler who left things out would never be caught in a lie.
+test "every kind of entry gets told" {
+  entries = List.filled_by(10, seed => Annals.new(seed).entries()).join([])
+  for kind in Kind.all { expect entries.any(entry => entry.kind() == kind) }
 }
 
 fn audit(annals: Annals) {
