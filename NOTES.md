@@ -15,6 +15,7 @@
 5. Each new breed gets one boxed notice, and only a real storm disproves it.
 6. The same seed gives the same history, whatever the hens are called.
 7. The chronicle covers three centuries, and is short enough to read aloud.
+8. Every date, name, number, kinship and cause in the chronicle agrees with the record.
 
 ## Other rules
 - An egg holds its mother's weather. The hen inside it may lay something else, or be a cockerel.
@@ -27,8 +28,8 @@
 - The last cock, and the last hen to lay good rain or warmth, don't die until they're replaced.
 - A Keeper falls at the second famine after the reign's first ten years, or at once if rough weather
   wrecks the granary.
-- A famine is blamed first on an egg that missed the fields, then on one that was hatched instead.
-  "All depended" on the former only if it alone would have prevented the famine.
+- A want of rain or warmth is blamed first on an egg that missed the fields, then on one that was
+  hatched instead. "All depended" on the former only if it alone would have prevented the famine.
 - Every reign and new breed is told, and so are the first loss of the snow to a child and its first
   return. Other events are a selection, and are dropped if they'd take the text past 2,000 words.
   Names count as words, so a name of many words can crowd them out, or overrun that length.
