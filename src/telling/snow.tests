@@ -58,3 +58,8 @@ test "the first snow after the loss is its return, even if it misbehaves" {
   expect entry.year == year
   expect entry.text.contains(telling)
 }
+
+// Both of Horace's parents were speckled, but his mother gave him her gale.
+test "the pedigree follows the parent who passed the snow on" {
+  expect return_of_snow(58).text.contains("daughter of Horace, son of Xerxes,")
+}
