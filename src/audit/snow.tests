@@ -89,6 +89,8 @@ fn audit_pedigree(annals: Annals, hen: BirdId, pedigree: Str) {
     egg = book.eggs[book.birds[bird].egg else panic("a founder has no parents")]
     bird = [egg.dam, egg.sire].first_where(parent => annals.bird(parent) == name)
       else panic("{name} isn't a parent")
+    gift = if bird == egg.dam { egg.chick.traits.from_dam } else { egg.chick.traits.from_sire }
+    expect gift == :snow
     expect book.birds[bird].traits.carries(:snow)
   }
 

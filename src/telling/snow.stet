@@ -124,7 +124,7 @@ fn descent(book: Register, bird: BirdId) -> List<BirdId> {
     Int(id) < book.birds.size and book.birds[id].traits.carries(:snow)
   }
 
-  claim every at in 1..result.size { is_parent(book, result[at], child: result[at - 1]) }
+  claim every at in 1..result.size { gave_snow(book, result[at], child: result[at - 1]) }
 
   egg = book.eggs[book.birds[bird].egg else return [bird]]
   elder = [egg.dam, egg.sire]
@@ -134,10 +134,13 @@ fn descent(book: Register, bird: BirdId) -> List<BirdId> {
   [bird] + descent(book, elder)
 }
 
-spec fn is_parent(book: Register, parent: BirdId, child: BirdId) -> Bool {
+// A speckled parent may have handed down its other strain instead.
+spec fn gave_snow(book: Register, parent: BirdId, child: BirdId) -> Bool {
   bird = book.birds.get(Int(child)) else return false
   id = bird.egg else return false
-  book.eggs.get(Int(id)) is some(egg) and (egg.dam == parent or egg.sire == parent)
+  egg = book.eggs.get(Int(id)) else return false
+  (egg.dam == parent and bird.traits.from_dam == :snow)
+    or (egg.sire == parent and bird.traits.from_sire == :snow)
 }
 
 // Where the snow stands at the end of the chronicle.
