@@ -127,11 +127,14 @@ fn descent(book: Register, bird: BirdId) -> List<BirdId> {
   claim every at in 1..result.size { gave_snow(book, result[at], child: result[at - 1]) }
 
   egg = book.eggs[book.birds[bird].egg else return [bird]]
-  elder = [egg.dam, egg.sire]
-      .filter(parent => book.birds[parent].traits.is_speckled())
-      .min_by(parent => Int(parent))
-    else panic("a speckled bird has a speckled parent")
-  [bird] + descent(book, elder)
+  giver = match (egg.chick.traits.from_dam, egg.chick.traits.from_sire) {
+    // If both gave it, the elder is likely to have the shorter line.
+    (:snow, :snow) => if Int(egg.dam) < Int(egg.sire) { egg.dam } else { egg.sire }
+    (:snow, _) => egg.dam
+    else => egg.sire
+  }
+
+  [bird] + descent(book, giver)
 }
 
 // A speckled parent may have handed down its other strain instead.
