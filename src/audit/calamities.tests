@@ -30,6 +30,11 @@ test "all didn't depend on an egg that couldn't have fed the valley" {
   audit(Annals.new(each(7, 15, 30, 41)))
 }
 
+// The rough weather of that year cost one sheaf of four, and the water cost all four.
+test "barley that drowned isn't said to have been flattened" {
+  expect says(Annals.new(283).text, "In 196 the fields were given")
+}
+
 fn audit(annals: Annals) {
   entries = annals.entries()
   bumps = entries.filter(entry => entry.kind() == :fallen_hoard)
