@@ -63,6 +63,15 @@ pub spec fn sheaves_from(water: Int, warmth: Int, harm: Int) -> Int {
   max(min(min(water, warmth), 4) - max(harm - 2, 0) - max(water - warmth - 3, 0), 0)
 }
 
+spec fn is_enough(year: Exposure) -> Bool { sheaves_from(year.water, year.warmth, year.harm) >= 2 }
+
+// The same year without its rough weather, or without its flood.
+spec fn calmed(year: Exposure) -> Exposure { Exposure { ..year, harm: 0 } }
+
+spec fn drained(year: Exposure) -> Exposure {
+  Exposure { ..year, water: min(year.water, year.warmth) }
+}
+
 // Barley grows by whichever it has less of, water or warmth.
 pub fn reap(exposure: Exposure) -> Harvest {
   claim 0 <= result.sheaves <= best_harvest
@@ -77,6 +86,16 @@ pub fn reap(exposure: Exposure) -> Harvest {
     some(:flood) => exposure.water > exposure.warmth + 3
     some(:flattening) => exposure.harm > 2
     none => true
+  }
+
+  // Nor on something that didn't matter. The barley would have done without it, or else it was
+  // enough to ruin the barley by itself.
+  claim if result.blight == :flood {
+    is_enough(drained(exposure)) or not is_enough(calmed(exposure))
+  }
+
+  claim if result.blight == :flattening {
+    is_enough(calmed(exposure)) or not is_enough(drained(exposure))
   }
 
   grown = min(min(exposure.water, exposure.warmth), best_harvest)
