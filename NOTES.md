@@ -30,6 +30,8 @@
   wrecks the granary.
 - A want of rain or warmth is blamed first on an egg that missed the fields, then on one that was
   hatched instead. "All depended" on the former only if it alone would have prevented the famine.
+- When flood and rough weather come together, the flood is blamed only if it would have ruined the
+  barley by itself and the rough weather wouldn't.
 - Every reign and new breed is told, and so are the first loss of the snow to a child and its first
   return. Other events are a selection, and are dropped if they'd take the text past 2,000 words.
   Names count as words, so a name of many words can crowd them out, or overrun that length.

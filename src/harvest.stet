@@ -106,10 +106,10 @@ pub fn reap(exposure: Exposure) -> Harvest {
 
   blight: Blight = if grown < sheaves_eaten {
     if exposure.water <= exposure.warmth { :drought } else { :gloom }
-  } else if flattened > 0 {
-    :flattening
-  } else {
+  } else if grown - drowned < sheaves_eaten and grown - flattened >= sheaves_eaten {
     :flood
+  } else {
+    :flattening
   }
 
   Harvest { sheaves, blight }
