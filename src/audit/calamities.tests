@@ -35,6 +35,12 @@ test "barley that drowned isn't said to have been flattened" {
   expect says(Annals.new(283).text, "In 196 the fields were given")
 }
 
+// A cloudburst was hatched that year, but three more stayed on the shelf.
+test "a famine isn't blamed on hatching an egg that could be spared" {
+  entries = Annals.new(13).entries()
+  expect entries.any(entry => entry.year == 195 and entry.text.starts_with("the fields had only"))
+}
+
 fn audit(annals: Annals) {
   entries = annals.entries()
   bumps = entries.filter(entry => entry.kind() == :fallen_hoard)
