@@ -26,6 +26,11 @@ test "a hen who never laid isn't said to have" {
   audit(Annals.saying(each(11, 18, 59), "The hen has not been known to lay."))
 }
 
+// These valleys starved with an egg like the hatched one to spare.
+test "a hatching is blamed only if it took the last egg of its kind" {
+  audit(Annals.new(each(13, 158, 286, 359)))
+}
+
 test "all didn't depend on an egg that couldn't have fed the valley" {
   audit(Annals.new(each(7, 15, 30, 41)))
 }
@@ -161,6 +166,15 @@ fn audit_stake(annals: Annals, entry: Entry, amount: fn(Weather) -> Int) {
   staked = book.eggs[bird.egg else panic("no founder was hatched")].weather
   expect amount(staked) >= 2
   expect entry.text.starts_with("{annals.keeper_in(entry.year)} staked the {staked.noun} that")
+
+  // The fields weren't waiting for this egg if another like it was left over.
+  for egg in book.eggs.filter(egg => egg.weather == staked and egg.laid <= entry.year) {
+    expect match egg.fate {
+      :shelved => false
+      :cracked(storm) => book.storms[storm].year <= entry.year
+      :hatched(chick) => book.birds[chick].born <= entry.year
+    }
+  }
 
   first_egg = book.eggs.first_where(egg => Int(egg.dam) == at)
   expect says(entry.text, match first_egg {
