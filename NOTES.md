@@ -29,7 +29,8 @@
 - A Keeper falls at the second famine after the reign's first ten years, or at once if rough weather
   wrecks the granary.
 - A want of rain or warmth is blamed first on an egg that missed the fields, then on one that was
-  hatched instead. "All depended" on the former only if it alone would have prevented the famine.
+  hatched instead, if none like it was left on the shelf. "All depended" on the former only if it
+  alone would have prevented the famine.
 - When flood and rough weather come together, the flood is blamed only if it would have ruined the
   barley by itself and the rough weather wouldn't.
 - Every reign and new breed is told, and so are the first loss of the snow to a child and its first

@@ -207,6 +207,17 @@ pub fn Register.shelved(self, is_wanted: fn(Egg) -> Bool) -> List<EggId> {
   found
 }
 
+// Whether an egg of this weather was waiting on the shelf when that year ended.
+pub fn Register.had_left(self, weather: Weather, year: Int) -> Bool {
+  @eggs.any(
+    egg => egg.weather == weather and egg.laid <= year and match egg.fate {
+      :shelved => true
+      :cracked(storm) => @storms[storm].year > year
+      :hatched(bird) => @birds[bird].born > year
+    }
+  )
+}
+
 pub fn Register.storms_in(self, year: Int) -> List<Storm> {
   @storms.filter(storm => storm.year == year)
 }

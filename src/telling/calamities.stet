@@ -141,7 +141,7 @@ fn shortage(story: Story, year: Int, need: Need, edit voice: Voice) -> Text {
   for id: BirdId, bird in book.birds {
     if bird.born != year { continue }
     weather = book.eggs[bird.egg else continue].weather
-    if need.is_well_met_by(weather) {
+    if need.is_well_met_by(weather) and not book.had_left(weather, year) {
       prize = if bird.sex == :cock {
         "It was a cockerel."
       } else if not book.eggs.any(egg => egg.dam == id) {
