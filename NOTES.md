@@ -31,6 +31,8 @@
 - A want of rain or warmth is blamed first on an egg that missed the fields, then on one that was
   hatched instead, if none like it was left on the shelf. "All depended" on the former only if it
   alone would have prevented the famine.
+- Where a stray storm went is told once. If it's then blamed for a famine, that entry says only that
+  it came too late, left the valley or stayed indoors.
 - When flood and rough weather come together, the flood is blamed only if it would have ruined the
   barley by itself and the rough weather wouldn't.
 - Every reign and new breed is told, and so are the first loss of the snow to a child and its first

@@ -17,6 +17,8 @@ const word_budget = 2000
 pub fn write(seed: Int, hen_names: [Text]) -> Text uses nothing {
   story = Story.new(seed, hen_names)
   var voice = Voice.new(seed)
+
+  // Calamities come last, since they may blame a storm that another passage has described.
   passages = breeds.passages(story, seed, edit voice)
     + snow.passages(story, edit voice)
     + anecdotes.passages(story)

@@ -94,9 +94,9 @@ table signs_of_blight(blight: Blight) -> List<Text> {
 
 // These are empty for weather that reaches the fields.
 table signs_of_lapse(habit: Habit) -> List<Text> {
-  :tardy                          => ["after the harvest", "overslept", "until Advent"]
-  :wandering                      => ["wandered off", "see the sea", "emigrated"]
-  :intrusive                      => ["the kitchen", "the cellar", "the school"]
+  :tardy                          => ["after the harvest", "overslept", "until Advent", "came too late"]
+  :wandering                      => ["wandered off", "see the sea", "emigrated", "left the valley"]
+  :intrusive                      => ["the kitchen", "the cellar", "the school", "stayed indoors"]
   :steady or :violent or :brittle => []
 }
 

@@ -135,6 +135,7 @@ fn has_held(book: Register, weather: Weather, promise: Promise) -> Bool {
 }
 
 fn disgrace(storm: Storm, title: Str, promise: Promise, edit voice: Voice) -> Text {
+  voice.note_described(storm)
   weather = "the {storm.weather.noun} of the {title}"
   deed = voice.phrase("{promise.name} broken", match promise {
     :punctual => [

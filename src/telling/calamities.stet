@@ -121,20 +121,9 @@ fn shortage(story: Story, year: Int, need: Need, edit voice: Voice) -> Text {
   book = story.history.book
   useful = book.storms_in(year).filter(storm => need.met_by(storm.weather) > 0)
   for storm in useful {
-    lapses: List<Text> = match storm.habit {
-      :tardy => ["came after the harvest", "overslept", "did not appear until Advent"]
-      :wandering => ["wandered off over the hill", "went to see the sea", "emigrated"]
-      :intrusive => [
-        "preferred the kitchen",
-        "would not come out of the cellar",
-        "spent the summer in the school",
-      ]
-      :steady | :violent | :brittle => continue
-    }
-
-    lapse = voice.phrase(storm.habit.name, lapses)
+    failing = lapse(storm, edit voice) else continue
     stakes = if would_have_fed(story, storm) { ", on which all depended," } else { "" }
-    return "the {storm.weather.noun} of {layer(story, storm)}{stakes} {lapse}."
+    return "the {storm.weather.noun} of {layer(story, storm)}{stakes} {failing}."
   }
 
   // Every egg did its duty, so there were too few.
@@ -160,6 +149,27 @@ fn shortage(story: Story, year: Int, need: Need, edit voice: Voice) -> Text {
   wanted = if need == :water { "wet" } else { "warm" }
   if useful.is_empty() { return "nothing was cracked to {wanted} the fields." }
   "the fields had only {tally(useful)} to {wanted} them."
+}
+
+// How a storm missed the fields, if it did.
+fn lapse(storm: Storm, edit voice: Voice) -> Text? {
+  (plain, colourful): (Text, List<Text>) = match storm.habit {
+    :tardy =>
+      ("came too late", ["came after the harvest", "overslept", "did not appear until Advent"])
+    :wandering =>
+      ("left the valley", ["wandered off over the hill", "went to see the sea", "emigrated"])
+    :intrusive => (
+      "stayed indoors",
+      [
+        "preferred the kitchen",
+        "would not come out of the cellar",
+        "spent the summer in the school",
+      ],
+    )
+    :steady | :violent | :brittle => return none
+  }
+
+  if voice.has_described(storm) { plain } else { voice.phrase(storm.habit.name, colourful) }
 }
 
 // Whether there would have been no famine, had this storm reached the fields.

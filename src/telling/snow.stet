@@ -21,7 +21,7 @@ pub fn passages(story: Story, edit voice: Voice) -> List<Passage> {
   told.push(Passage {
     year: found.year,
     importance: :essential,
-    text: recovery(story, lost, found, child),
+    text: recovery(story, lost, found, child, edit voice),
   })
 
   if snows.first_where(storm => storm.year > found.year and storm.occasion == :child)
@@ -50,6 +50,7 @@ fn first_snow_after(history: History, year: Int) -> Storm? {
 }
 
 fn loss(story: Story, storm: Storm, child: Str, edit voice: Voice) -> Text {
+  voice.note_described(storm)
   keeper = story.keeper_in(storm.year)
   age = words.number(childs_age)
   plea = voice.phrase("plea", [
@@ -76,7 +77,8 @@ fn loss(story: Story, storm: Storm, child: Str, edit voice: Voice) -> Text {
     + "heard the council's excellent reasons for hatching it, and cracked it. {fall}"
 }
 
-fn recovery(story: Story, lost: Storm, found: Storm, child: Str) -> Text {
+fn recovery(story: Story, lost: Storm, found: Storm, child: Str, edit voice: Voice) -> Text {
+  voice.note_described(found)
   book = story.history.book
   line = descent(book, book.eggs[found.egg].dam)
   var links = List<Text>()

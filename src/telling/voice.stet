@@ -1,8 +1,14 @@
-// Chooses among ways of saying a thing, so that no joke is told twice in one chronicle.
+// Chooses among ways of saying a thing, so that no joke is told twice in one chronicle, and no
+// storm is described twice.
 import random
+import /src/register { EggId, Storm }
 
 // Each topic always comes with the same number of wordings.
-pub type Voice { rng: random.Rng, unused: Map<Text, List<Int>> = Map() }
+pub type Voice {
+  rng: random.Rng,
+  unused: Map<Text, List<Int>> = Map(),
+  described: Set<EggId> = Set(),
+}
 
 pub fn Voice.new(seed: Int) -> Voice { Voice { rng: random.stream(seed, 2) } }
 
@@ -20,6 +26,11 @@ pub fn Voice.phrase(edit self, topic: Str, wordings: [Text]) -> Text {
   if @unused.get(topic) is some([]) { _ = @unused.swap_remove(topic) }
   @remark(topic, wordings)
 }
+
+// A passage has said what became of this storm, so later ones mustn't make up something else.
+pub fn Voice.note_described(edit self, storm: Storm) { @described.add(storm.egg) }
+
+pub fn Voice.has_described(self, storm: Storm) -> Bool { @described.has(storm.egg) }
 
 test "remarks run out, and phrases come round again" (seed: Int) {
   var voice = Voice.new(seed)
