@@ -1,5 +1,5 @@
 // These tests read the finished text, and check it against the history.
-import ./audit/reader { flattened }
+import ./audit/reader { Annals, flattened }
 import ./history { History }
 import ./weather { Weather }
 import ./words
@@ -39,6 +39,12 @@ test "the hens' names change nothing but the names" (seed: Int) {
   other = flattened(write(seed, ["Wilhelmina", "小雨"]))
   expect one != other
   expect one.replace("Xanthe", "Wilhelmina").replace("Zoë", "小雨") == other
+}
+
+test "naming the hens doesn't change which events are told" {
+  named = Annals.new(11, ["Mabel", "Dot", "Gusty", "Boudicca", "Mildew", "Blanche"])
+  expect named.entries().map(entry => entry.year)
+    == Annals.new(11).entries().map(entry => entry.year)
 }
 
 test "the jokes that are most in demand are told only once" (seed: Int) {
