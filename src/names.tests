@@ -37,6 +37,20 @@ test "it goes on from eldest daughter to eldest daughter, and to no other bird" 
   }
 }
 
+// A regnal number is a word, and the number of words decides which events there's room for.
+test "names of one word don't change any bird's regnal number" (seed: Int) {
+  var rng = random.new(seed)
+  candidates = "Mabel Dot Gusty Zoë {hen_names} {cock_names}".words().map(name => "{name}")
+  given = rng.sample(candidates, rng.between(1, 6))
+  history = History.new(seed)
+  expect regnal_numbers(Names.new(history, seed, given))
+    == regnal_numbers(Names.new(history, seed, []))
+}
+
+fn regnal_numbers(names: Names) -> List<Text> {
+  names.birds.map(name => "{name.cut(' ').1 else ""}")
+}
+
 expect checked(["  Old   Meg "]) == ["Old Meg"]
 expect checked(["a", "b", "c", "d", "e", "f"]).size == 6
 expect checked(["a", "b", "c", "d", "e", "f", "g"]) fails :too_many
