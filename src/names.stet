@@ -18,6 +18,10 @@ const cock_names = """
   Alaric Clive Pompey Norman Canute Keith Ethelred
   """
 
+// These stand in for any of the above that the user gives to a first hen. Six of each are enough.
+const spare_hen_names = "Araminta Bathsheba Cordelia Drusilla Euphemia Fenella"
+const spare_cock_names = "Ambrose Barnaby Cedric Dunstan Eustace Fabian"
+
 const women =
   "Maud Edith Griselda Avice Joan Mildred Isolde Hawise Ermengarde Bertha Sidony Matilda"
 
@@ -86,10 +90,13 @@ fn checked(given: [Text]) -> List<Text> {
 }
 
 // A first hen's name passes to her eldest daughter, and so on down, as a crown would.
+//
+// The pools are the same size whatever is given. Otherwise names would come round again at other
+// times, and the regnal numbers would change how much of the history there's room to tell.
 fn name_birds(book: Register, given: [Text], edit rng: random.Rng) -> List<Text> {
   var hens = Pool.new(hen_names, edit rng), cocks = Pool.new(cock_names, edit rng)
-  hens.remove(given)
-  cocks.remove(given)
+  hens.replace(given, spare_hen_names)
+  cocks.replace(given, spare_cock_names)
 
   var names = List<Text>(), taken = Set<Text>(), titles = Map<BirdId, Text>()
   for id: BirdId, bird in book.birds {
@@ -97,7 +104,10 @@ fn name_birds(book: Register, given: [Text], edit rng: random.Rng) -> List<Text>
     if bird.sex == :hen {
       title = match bird.egg {
         some(egg) => titles.swap_remove(book.eggs[egg].dam)
-        none => if Int(id) < given.size { given[Int(id)] } else { hens.retire() }
+        none => {
+          own = hens.retire()
+          if Int(id) < given.size { given[Int(id)] } else { own }
+        }
       }
     }
 
@@ -146,6 +156,13 @@ fn Pool.retire(edit self) -> Text {
   @names.pop() else panic("there are more names than first hens")
 }
 
-fn Pool.remove(edit self, names: [Text]) {
-  @names.retain(own => not names.any(name => unicode.name_key(name) == unicode.name_key(own)))
+// Puts a spare in the place of each name that has been given.
+fn Pool.replace(edit self, given: [Text], spares: Str) {
+  keys = Set.of(given.map(name => unicode.name_key(name)))
+  var free = spares.words().filter(spare => not keys.has(unicode.name_key(spare)))
+  for edit name in @names {
+    if keys.has(unicode.name_key(name)) {
+      name = free.pop() else panic("there's a spare for each first hen")
+    }
+  }
 }

@@ -51,6 +51,21 @@ fn regnal_numbers(names: Names) -> List<Text> {
   names.birds.map(name => "{name.cut(' ').1 else ""}")
 }
 
+test "the spare names don't run out, even if some of them are given" {
+  given = each(
+    "Agnes Beryl Clothilde Dorcas Enid Freda",
+    "Horace Clovis Gerald Pepin Nigel Tarquin",
+    "Agnes Beryl Clothilde Drusilla Euphemia Fenella",
+  )
+    .words()
+    .map(name => "{name}")
+
+  history = History.new(1)
+  names = Names.new(history, 1, given)
+  expect names.birds[..6] == given
+  expect regnal_numbers(names) == regnal_numbers(Names.new(history, 1, []))
+}
+
 expect checked(["  Old   Meg "]) == ["Old Meg"]
 expect checked(["a", "b", "c", "d", "e", "f"]).size == 6
 expect checked(["a", "b", "c", "d", "e", "f", "g"]) fails :too_many
