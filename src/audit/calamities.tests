@@ -46,6 +46,12 @@ test "a famine isn't blamed on hatching an egg that could be spared" {
   expect entries.any(entry => entry.year == 195 and entry.text.starts_with("the fields had only"))
 }
 
+test "a hoard that fell in the last year hasn't been talked of for a generation" {
+  annals = Annals.new(725)
+  expect annals.entries().any(entry => entry.kind() == :fallen_hoard and entry.year == 300)
+  expect says(annals.text, "The common greeting of the valley is still \"What?\"")
+}
+
 fn audit(annals: Annals) {
   entries = annals.entries()
   bumps = entries.filter(entry => entry.kind() == :fallen_hoard)
