@@ -33,6 +33,15 @@ fn audit(annals: Annals) {
   audit_founders(annals)
   audit_counts(annals)
   audit_prospects(annals)
+  audit_hindsight(annals)
+}
+
+// The chronicler writes in 300, and can't know what came later.
+fn audit_hindsight(annals: Annals) {
+  for entry in annals.entries() {
+    expect entry.year <= 300
+    if entry.text.contains("generation") { expect entry.year + 25 <= 300 }
+  }
 }
 
 fn audit_founders(annals: Annals) {
