@@ -1,10 +1,13 @@
 // Famines and fallen hoards, each traced to the eggs that caused it.
 import /src/flock { Need }
 import /src/harvest { Blight, Exposure }
+import /src/history
 import /src/register { BirdId, Storm }
 import ./passage { Passage }
 import ./story { Story, neighbours, tally }
 import ./voice { Voice }
+
+const generation = 25  // In years.
 
 // Tells of every fallen hoard, any famine that ends a reign, and each reign's first famine unless
 // the fatal one follows on its heels.
@@ -47,7 +50,11 @@ fn bump(story: Story, year: Int, fallen: [Storm], edit voice: Voice) -> Text {
   aftermath = voice.remark("din", [
     "The noise is thought to be still going on somewhere.",
     "{neighbours} sent to ask if we had knocked.",
-    "For a generation the common greeting of the valley was \"What?\"",
+    if year + generation <= history.last_year {
+      "For a generation the common greeting of the valley was \"What?\""
+    } else {
+      "The common greeting of the valley is still \"What?\""
+    },
   ])
 
   outcome = story.history.outcome_in(year)
