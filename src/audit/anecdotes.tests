@@ -87,6 +87,26 @@ table signs_of(ceremony: Ceremony) -> (Text, Text) {
   :feast         => ("the Feast", "involuntary")
 }
 
+// What the crowd would remember of each weather. Snow isn't told of at ceremonies.
+table sight_of(weather: Weather) -> Str? {
+  :snow          => none
+  :drizzle       => "grey, even"
+  :sunshine      => "showy"
+  :gale          => "hats"
+  :thunder       => "the milk"
+  :fog           => "believed to have taken place"
+  :rainbow       => "colour"
+  :sideways_rain => "soaked on the left"
+  :cloudburst    => "pike"
+  :dew           => "pointed out"
+  :hot_wind      => "toast"
+  :swelter       => "candles"
+  :mirage        => "camels"
+  :hail          => "stone"
+  :galloping_fog => "two laps"
+  :muttering_fog => "heard to say"
+}
+
 fn audit_ceremony(annals: Annals, entry: Entry) {
   [storm] = annals.storms_in(entry.year).filter(one => one.occasion is :ceremony(_))
     else panic("no ceremony was held in {entry.year}")
@@ -94,6 +114,7 @@ fn audit_ceremony(annals: Annals, entry: Entry) {
   (purpose, mishap) = signs_of(ceremony)
   expect entry.text.starts_with("an egg of {storm.weather.noun} was cracked")
   expect says(entry.text, purpose)
+  expect sight_of(storm.weather) is some(sight) and says(entry.text, sight)
   expect says(entry.text, mishap) == (storm.weather.harm > 0)
 
   // The crowd saw it there and then, and nobody was starving.
