@@ -5,7 +5,7 @@ import ./chronicle
 
 // Writes three centuries of a valley whose weather comes from eggs.
 data Options {
-  seed: Int,         // any whole number, which decides the history
+  seed: Int,         // a whole number of up to 18 digits, which decides the history
   hens: List<Text>,  // names for the hens who lay drizzle, sunshine, gale, thunder, fog and snow
   out: cli.File?,    // save the chronicle here instead of printing it
 }
