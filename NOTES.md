@@ -6,6 +6,18 @@
   it. The chronicle ends by counting the eggs that are still waiting.
 - **Are pictures or sound wanted?** The spec gives formats for them, but asks for a plain text
   chronicle. The program makes only text.
+- **May a hen share a name with a person?** She may, so `1 Griselda` has a hen and a Keeper of that
+  name, and "Griselda died in 28" could be either. The alternative is to rename the person.
+- **Should a given name's own numeral count?** It doesn't, so the heiress of "Elizabeth II" is
+  "Elizabeth II II". The alternative is "Elizabeth III".
+- **Should a name's length be limited?** It isn't. Six names of five or six words crowd out an event
+  in about one chronicle in fourteen, and at about thirty words each they can overrun 2,000 words.
+- **May a Keeper starve with rain on the shelf?** A Keeper never cracks more rough weather for the
+  fields than the barley can stand unharmed, even if a drought is worse (seed 13, in 195). The
+  alternative is to lose a sheaf and save the rest, which would change many histories.
+- **Must the snow's story go as the spec tells it?** Nothing is scripted. The snow may be back in a
+  few years and not generations (seed 86). In about one valley in a thousand its last egg goes off by
+  itself, and only the reckoning says that it's gone (seed 1077).
 
 ## Rules that must always hold
 1. Every storm comes from an egg that a hen laid, and is the weather that she lays.
