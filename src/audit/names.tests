@@ -1,4 +1,6 @@
 // That a listener can tell every bird from every person.
+import random
+import /src/register { BirdId }
 import ./reader { Annals, says }
 
 test "a Keeper who would share a hen's name takes a stand-in" {
@@ -24,4 +26,50 @@ test "so do a man and a house" {
   text = Annals.new(3, ["Thrupp", "Osric"]).text
   expect says(text, "Thrupp laid drizzle, Osric sunshine,") and says(text, "HUGH THE DEAF")
   expect says(text, "Bertha Arkle seized the Spoon") and says(text, "The Arkles were people")
+}
+
+// The ways to give a person's name to a hen without making it another name.
+type Disguise = plain | small | capitals | numeral | small_numeral | large_numeral | figures
+
+fn Disguise.of_name(self, name: Str) -> Text {
+  match self {
+    :plain => name
+    :small => name.lower_ascii()
+    :capitals => name.upper_ascii()
+    :numeral => "{name} II"
+    :small_numeral => "{name} xiv"
+    :large_numeral => "{name} MCMXL"
+    :figures => "{name} 2"
+  }
+}
+
+test "whoever would share a hen's name is renamed, and nobody else is" (seed: Int) {
+  var rng = random.new(seed)
+  own = people(Annals.new(seed))
+  candidates = Set.of(own + ["Cecily", "Hugh", "Nan", "Arkle", "Mildred", "Thrupp"]).keys()
+  borrowed = rng.sample(candidates, rng.between(1, 6))
+  given = borrowed.map(name => Disguise.all[rng.below(Disguise.all.size)].of_name(name))
+  annals = Annals.new(seed, given)
+  for at, name in given { expect annals.bird(BirdId(at)) == name }
+
+  birds = List.filled_by(annals.history.book.birds.size, at => {
+    annals.bird(BirdId(at)).cut(' ').0.lower_ascii()
+  })
+
+  called = people(annals)
+  for at, name in called {
+    expect not birds.has(name.lower_ascii())
+    expect (name != own[at]) == borrowed.has(own[at])
+    for other in 0..at { expect (name == called[other]) == (own[at] == own[other]) }
+  }
+}
+
+// The names of the Keepers, the houses and the child, without regnal numbers.
+fn people(annals: Annals) -> List<Text> {
+  var names = annals.names.keepers.map(keeper => "{keeper.name.cut(' ').0}") + annals.names.houses
+  if annals.text.cut_text(", aged six,") is (before, some(_)) {
+    names.push(before.cut_last(' ').1 else panic("the child has no name"))
+  }
+
+  names
 }
