@@ -6,8 +6,6 @@
   it. The chronicle ends by counting the eggs that are still waiting.
 - **Are pictures or sound wanted?** The spec gives formats for them, but asks for a plain text
   chronicle. The program makes only text.
-- **May a hen share a name with a person?** She may, so `1 Griselda` has a hen and a Keeper of that
-  name, and "Griselda died in 28" could be either. The alternative is to rename the person.
 - **Should a given name's own numeral count?** It doesn't, so the heiress of "Elizabeth II" is
   "Elizabeth II II". The alternative is "Elizabeth III".
 - **Should a name's length be limited?** It isn't. Six names of five or six words crowd out an event
@@ -28,6 +26,7 @@
 6. The same seed gives the same history, whatever the hens are called.
 7. The chronicle covers three centuries, and is short enough to read aloud.
 8. Every date, name, number, kinship and cause in the chronicle agrees with the record.
+9. No bird shares a name with a Keeper, a child or a house.
 
 ## Other rules
 - An egg holds its mother's weather. The hen inside it may lay something else, or be a cockerel.
@@ -53,5 +52,8 @@
 - The snow's return is the first snow after its loss, even if that's late, strays or comes indoors.
 - A first hen's name passes from eldest daughter to eldest daughter, with a regnal number.
 - No two houses share a name. After the thirteenth, the surnames come round again with "Fitz".
+- A hen keeps her given name. A Keeper, child or house that would share it, ignoring case and any
+  numeral (Roman or in figures), takes a stand-in throughout, and nobody else is renamed. The first
+  stand-ins are Cecily, Hugh, Nan and Arkle. If a hen or an earlier person has one, the next is used.
 - A given name can't be blank, hold control characters, or match another apart from case.
 - `--out` replaces a file that's already there.

@@ -30,6 +30,13 @@ const men = "Osric Aldous Godfrey Hob Wystan Baldwin Odo Leofric Giles Ranulf Eg
 const surnames =
   "Thrupp Mudge Oakum Pellow Grice Quill Tarn Wimble Snell Furze Dimmock Clegg Yarrow"
 
+// These stand in for a person's name that a hen has, and are taken in order. A given name rules out
+// only one name of each kind, so six of each are enough.
+const spare_women = "Cecily Alys Ellen Margery Rohese Sabeth"
+const spare_men = "Hugh Anselm Piers Roger Walter Wulfric"
+const spare_children = "Nan Bess Kit Moll Sukey Tilly"
+const spare_surnames = "Arkle Bunce Crake Dabney Gosse Hackett"
+
 pub data Person { name: Text, is_woman: Bool }
 
 pub fn Person.they(self) -> Str {
@@ -53,6 +60,7 @@ pub table BadNames | message: LogLine {
 
 pub type Names {
   birds: List<Text>,
+  reserved: Reserved,
   pub readonly keepers: List<Person>,  // One for each reign.
   pub readonly houses: List<Text>,
 }
@@ -63,18 +71,29 @@ pub fn Names.new(history: History, seed: Int, given: [Text]) -> Names {
   var rng = random.stream(seed, 1)
   var female = Pool.new(women, edit rng), male = Pool.new(men, edit rng)
   var families = Pool.new(surnames, edit rng)
-  var keepers = List<Person>(), houses = List<Text>(), taken = Set<Text>()
+  var keepers = List<Person>(), houses = List<Text>()
   for reign in history.reigns {
     is_woman = rng.below(2) == 0
     name = if is_woman { female.draw() } else { male.draw() }
-    keepers.push(Person { name: numbered(name, edit taken), is_woman })
+    keepers.push(Person { name, is_woman })
     if reign.house == houses.size { houses.push(surname(edit families)) }
   }
 
-  Names { birds: name_birds(history.book, chosen, edit rng), keepers, houses }
+  reserved = Reserved { keys: Set.of(chosen.map(name => bare_key(name))) }
+  Names {
+    birds: name_birds(history.book, chosen, edit rng),
+    keepers: name_keepers(keepers, reserved),
+    houses: name_houses(houses, reserved),
+    reserved,
+  }
 }
 
 pub fn Names.bird(self, id: BirdId) -> Str { @birds[Int(id)] }
+
+// What to call a child whose own name is `own`.
+pub fn Names.child(self, own: Str) -> Text {
+  first_free(own, spare_children, name => not @reserved.has(name))
+}
 
 fn checked(given: [Text]) -> List<Text> {
   if given.size > flock.first_hens.size { fail BadNames.too_many }
@@ -87,6 +106,55 @@ fn checked(given: [Text]) -> List<Text> {
   if keys.any(key => key.is_blank()) { fail BadNames.blank }
   if Set.of(keys).size < keys.size { fail BadNames.repeated }
   tidy
+}
+
+// The names that the user gave to hens, which no person may have.
+type Reserved { keys: Set<Text> }
+
+fn Reserved.has(self, name: Str) -> Bool { @keys.has(bare_key(name)) }
+
+// What's left of a name without its case or its numerals.
+fn bare_key(name: Str) -> Text {
+  parts = name.words().list()
+  kept = parts[..1] + parts[1..].filter(word => not is_numeral(word))
+  unicode.name_key(kept.join(" "))
+}
+
+fn is_numeral(word: Str) -> Bool {
+  words.from_roman(word.upper_ascii()) is not none or word.bytes.all(byte => byte.is_digit())
+}
+
+fn first_free(own: Str, spares: Str, is_free: fn(Str) -> Bool) -> Text {
+  if is_free(own) { return own }
+  spares.words().first_where(is_free) else panic("there's a spare for each first hen")
+}
+
+fn name_houses(drawn: [Text], reserved: Reserved) -> List<Text> {
+  var houses = List<Text>()
+  for own in drawn {
+    houses.push(
+      first_free(own, spare_surnames, name => not reserved.has(name) and not houses.has(name))
+    )
+  }
+
+  houses
+}
+
+// Keepers of one name share its stand-in, and so keep their regnal numbers.
+fn name_keepers(drawn: [Person], reserved: Reserved) -> List<Person> {
+  var keepers = List<Person>(), called = Map<Text, Text>(), taken = Set<Text>()
+  for own in drawn {
+    if not called.has(own.name) {
+      spares = if own.is_woman { spare_women } else { spare_men }
+      called[own.name] = first_free(own.name, spares, name => {
+        not reserved.has(name) and not called.values().has(name)
+      })
+    }
+
+    keepers.push(Person { ..own, name: numbered(called[own.name], edit taken) })
+  }
+
+  keepers
 }
 
 // A first hen's name passes to her eldest daughter, and so on down, as a crown would.

@@ -66,6 +66,22 @@ test "the spare names don't run out, even if some of them are given" {
   expect regnal_numbers(names) == regnal_numbers(Names.new(history, 1, []))
 }
 
+test "the stand-ins don't run out, even if some of them are given" {
+  (own, spares) = each(
+    (women, spare_women),
+    (men, spare_men),
+    (surnames, spare_surnames),
+    ("Tib Wenna Posy Linnet Emmot Annis", spare_children),
+  )
+
+  count = each(1..=6)
+  given = (own.words().list()[..count] + spares.words().list()[..6 - count]).map(name => "{name}")
+  names = Names.new(History.new(5820), 5820, given)
+  people = names.keepers.map(keeper => keeper.name) + names.houses + [names.child("Tib")]
+  expect not people.any(name => given.has(name))
+  expect Set.of(people).size == people.size
+}
+
 expect checked(["  Old   Meg "]) == ["Old Meg"]
 expect checked(["a", "b", "c", "d", "e", "f"]).size == 6
 expect checked(["a", "b", "c", "d", "e", "f", "g"]) fails :too_many

@@ -23,6 +23,10 @@ pub fn counted(n: Int, noun: Str) -> Text {
 }
 
 const numerals: List<(Int, Text)> = [
+  (1000, "M"),
+  (900, "CM"),
+  (500, "D"),
+  (400, "CD"),
   (100, "C"),
   (90, "XC"),
   (50, "L"),
@@ -34,9 +38,8 @@ const numerals: List<(Int, Text)> = [
   (1, "I"),
 ]
 
-// Three centuries can't hold 400 of anything that gets a numeral.
 pub fn roman(n: Int) -> Text {
-  require 1 <= n < 400
+  require 1 <= n < 4000
 
   var text = "", left = n
   for (value, letters) in numerals {
@@ -45,6 +48,19 @@ pub fn roman(n: Int) -> Text {
   }
 
   text
+}
+
+// Reads only what `roman` writes, so not "iv" or "IIII".
+pub fn from_roman(text: Str) -> Int? {
+  var n = 0, rest = text
+  for (value, letters) in numerals {
+    while rest.strip_prefix(letters) is some(after) {
+      n += value
+      rest = after
+    }
+  }
+
+  if 1 <= n < 4000 and roman(n) == text { n } else { none }
 }
 
 pub fn listed(items: [Text]) -> Text {
@@ -60,5 +76,7 @@ expect [0, 19, 20, 99, 1204].map(n => number(n))
 
 expect [0, 1, 2].map(n => counted(n, "egg")) == ["no eggs", "one egg", "two eggs"]
 expect [1, 4, 19, 48, 399].map(n => roman(n)) == ["I", "IV", "XIX", "XLVIII", "CCCXCIX"]
+expect every n in 1..4000 { from_roman(roman(n)) == n }
+expect ["", "iv", "IIII", "VX", "MMMM", "MILD"].all(text => from_roman(text) is none)
 expect listed(["fog"]) == "fog" and listed(["fog", "dew", "hail"]) == "fog, dew and hail"
 expect capitalized("hot wind") == "Hot wind"

@@ -28,6 +28,21 @@ test "so do a man and a house" {
   expect says(text, "Bertha Arkle seized the Spoon") and says(text, "The Arkles were people")
 }
 
+test "a house that comes round again with Fitz is another name" {
+  expect says(Annals.new(8628, ["Thrupp"]).text, "Ranulf FitzThrupp seized")
+  expect says(Annals.new(8628, ["FitzThrupp"]).text, "Ranulf Arkle seized")
+}
+
+test "Keepers of one name keep their regnal numbers" {
+  text = Annals.new(4003359, ["Odo"]).text
+  expect says(text, "Hugh died in 60") and says(text, "Hugh II is Keeper still")
+}
+
+test "a name that only resembles a person's renames nobody" {
+  hen = each("Old Mildred", "Mildred Mild", "Mildreda", "Snells")
+  expect says(Annals.new(18, [hen]).text, "Mildred Snell was elected")
+}
+
 // The ways to give a person's name to a hen without making it another name.
 type Disguise = plain | small | capitals | numeral | small_numeral | large_numeral | figures
 

@@ -12,7 +12,8 @@ const childs_lifespan = 96
 pub fn passages(story: Story, edit voice: Voice) -> List<Passage> {
   snows = story.history.book.storms.filter(storm => storm.weather == :snow)
   lost = snows.first_where(storm => storm.occasion == :child) else return []
-  child = voice.phrase("child", ["Tib", "Wenna", "Posy", "Linnet", "Emmot", "Annis"])
+  child =
+    story.names.child(voice.phrase("child", ["Tib", "Wenna", "Posy", "Linnet", "Emmot", "Annis"]))
   var told: List<Passage> = [
     Passage { year: lost.year, importance: :essential, text: loss(story, lost, child, edit voice) },
   ]
