@@ -77,6 +77,10 @@ pub fn History.new(seed: Int) -> History uses nothing {
 
 pub fn History.outcome_in(self, year: Int) -> Outcome { @outcomes[year - 1] }
 
+pub fn History.famine_count(self, reign: Reign) -> Int {
+  @outcomes[reign.first - 1..reign.last].count(year => year.is_famine)
+}
+
 // What was in the granary as the year began.
 pub fn History.stores_before(self, year: Int) -> Int {
   if year == 1 { first_stores } else { @outcome_in(year - 1).stores }

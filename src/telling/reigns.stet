@@ -1,15 +1,14 @@
 // How each Keeper is styled, comes to office and leaves it.
-import /src/harvest { Blight }
-import /src/history { Reign }
+import /src/epithets
 import /src/keeper { Temper }
 import /src/page { Block }
 import ./story { Story, neighbours }
 import ./voice { Voice }
 
 pub fn headings(story: Story) -> List<Block> {
-  var blocks = List<Block>(), taken = Set<Text>()
-  for at, reign in story.history.reigns {
-    epithet = epithets(story, reign).first_where(earned => not taken.has(earned)) else "Similar"
+  var blocks = List<Block>()
+  for at, epithet in epithets.award(story.history) {
+    reign = story.history.reigns[at]
     blocks.push(:heading([
       "{story.names.keepers[at].name} the {epithet}".upper_ascii(),
       if reign.first == reign.last {
@@ -18,45 +17,9 @@ pub fn headings(story: Story) -> List<Block> {
         "Keeper from {reign.first} to {reign.last}"
       },
     ]))
-    taken.add(epithet)
   }
 
   blocks
-}
-
-// Every epithet that a Keeper has earned, with the most memorable first.
-fn epithets(story: Story, reign: Reign) -> List<Text> {
-  storms = story.history.book.storms.filter(storm => reign.includes(storm.year))
-  var earned = List<Text>()
-  if storms.any(storm => storm.occasion == :shelf_fell) { earned += ["Deaf", "Startled"] }
-  if storms.any(storm => storm.occasion == :child) { earned += ["Tender", "Persuadable"] }
-  if reign.ending == :overthrown
-      and story.history.outcome_in(reign.last).harvest.blight is some(blight) {
-    earned += epithets_for_ruin(blight)
-  }
-
-  if reign.last - reign.first < 8 {
-    earned.push(if reign.ending == :reigning { "Recent" } else { "Brief" })
-  }
-
-  if famine_count(story, reign) == 0 { earned.push("Well-Fed") }
-  earned + match reign.temper {
-    :cautious => ["Unhurried", "Retentive", "Prepared"]
-    :curious => ["Matchmaker", "Improver", "Inquisitive"]
-    :lavish => ["Magnificent", "Expensive", "Overdressed"]
-    :fond => ["Mild", "Henpecked", "Broody"]
-  }
-}
-
-table epithets_for_ruin(blight: Blight) -> List<Text> {
-  :drought    => ["Dry", "Dusty"]
-  :gloom      => ["Dim", "Overcast"]
-  :flood      => ["Submerged", "Damp"]
-  :flattening => ["Leveller", "Windswept"]
-}
-
-fn famine_count(story: Story, reign: Reign) -> Int {
-  story.history.outcomes[reign.first - 1..reign.last].count(year => year.is_famine)
 }
 
 pub fn accession(story: Story, at: Int, edit voice: Voice) -> Text {
@@ -164,7 +127,7 @@ fn obituary(story: Story, at: Int, edit voice: Voice) -> Text {
     ", and was buried, by custom, pointed end down",
   ])
 
-  praise = if famine_count(story, reign) == 0 {
+  praise = if story.history.famine_count(reign) == 0 {
     voice.remark("no famine", [
       "Nobody had starved, and so {keeper.they()} is little remembered.",
       "There had been bread every year, and complaints about the crust.",
