@@ -39,7 +39,14 @@ test "Keepers of one name keep their regnal numbers" {
 }
 
 test "a name that only resembles a person's renames nobody" {
-  hen = each("Old Mildred", "Mildred Mild", "Mildreda", "Snells")
+  hen = each(
+    "Old Mildred",
+    "Mildred Mild",
+    "Mildreda",
+    "Snells",
+    "Mildred Thrupp",
+    "Mildred the Dim",
+  )
   expect says(Annals.new(18, [hen]).text, "Mildred Snell was elected")
 }
 
@@ -77,6 +84,30 @@ test "whoever would share a hen's name is renamed, and nobody else is" (seed: In
     expect (name != own[at]) == borrowed.has(own[at])
     for other in 0..at { expect (name == called[other]) == (own[at] == own[other]) }
   }
+}
+
+test "a hen can't share a Keeper's full name or title either" (seed: Int) {
+  var rng = random.new(seed)
+  plain = Annals.new(seed)
+  at = rng.below(plain.chapters.size)
+  hen = styles(plain, at)[rng.below(2)]
+  annals = Annals.new(seed, [hen])
+  expect not styles(annals, at).has(hen)
+
+  own = people(plain)
+  for other, name in people(annals) { expect (name != own[other]) == (own[other] == own[at]) }
+}
+
+test "nor does a stand-in bring that about" {
+  text = Annals.new(18, ["Snell", "Mildred Arkle", "Cecily the Tender"]).text
+  expect says(text, "Alys Arkle was elected")
+}
+
+// As in "Mildred Snell" and "MILDRED THE TENDER".
+fn styles(annals: Annals, reign: Int) -> List<Text> {
+  house = annals.names.houses[annals.history.reigns[reign].house]
+  title = annals.chapters[reign].heading.cut_text(" Keeper ").0
+  ["{annals.names.keepers[reign].name} {house}", title]
 }
 
 // The names of the Keepers, the houses and the child, without regnal numbers.
