@@ -55,5 +55,6 @@
 - A hen keeps her given name. A Keeper, child or house that would share it, ignoring case and any
   numeral (Roman or in figures), takes a stand-in throughout, and nobody else is renamed. The first
   stand-ins are Cecily, Hugh, Nan and Arkle. If a hen or an earlier person has one, the next is used.
+  A hen called "Mildred Snell" or "Mildred the Tender" displaces a Keeper who's known as that.
 - A given name can't be blank, hold control characters, or match another apart from case.
 - `--out` replaces a file that's already there.

@@ -2,6 +2,7 @@
 // it.
 import random
 import unicode
+import ./epithets
 import ./flock
 import ./history { History }
 import ./register { BirdId, Register }
@@ -80,10 +81,11 @@ pub fn Names.new(history: History, seed: Int, given: [Text]) -> Names {
   }
 
   reserved = Reserved { keys: Set.of(chosen.map(name => bare_key(name))) }
+  houses = name_houses(houses, reserved)
   Names {
     birds: name_birds(history.book, chosen, edit rng),
-    keepers: name_keepers(keepers, reserved),
-    houses: name_houses(houses, reserved),
+    keepers: name_keepers(history, keepers, houses, reserved),
+    houses,
     reserved,
   }
 }
@@ -140,14 +142,28 @@ fn name_houses(drawn: [Text], reserved: Reserved) -> List<Text> {
   houses
 }
 
-// Keepers of one name share its stand-in, and so keep their regnal numbers.
-fn name_keepers(drawn: [Person], reserved: Reserved) -> List<Person> {
+// A Keeper is also spoken of as "Mildred Snell" and "Mildred the Tender", and a hen may have
+// either. Keepers of one name share its stand-in, and so keep their regnal numbers.
+fn name_keepers(
+  history: History,
+  drawn: [Person],
+  houses: [Text],
+  reserved: Reserved,
+) -> List<Person> {
+  awarded = epithets.award(history)
+  var endings = Map<Text, List<Text>>()
+  for at, own in drawn {
+    house = houses[history.reigns[at].house]
+    endings.get_or_insert(own.name, [""]) += [" {house}", " the {awarded[at]}"]
+  }
+
   var keepers = List<Person>(), called = Map<Text, Text>(), taken = Set<Text>()
   for own in drawn {
     if not called.has(own.name) {
       spares = if own.is_woman { spare_women } else { spare_men }
       called[own.name] = first_free(own.name, spares, name => {
-        not reserved.has(name) and not called.values().has(name)
+        not called.values().has(name)
+          and not endings[own.name].any(ending => reserved.has("{name}{ending}"))
       })
     }
 
