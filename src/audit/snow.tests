@@ -25,6 +25,16 @@ test "so it is when the snow misbehaves, or the child is very old" {
   audit(Annals.saying(seed, phrase))
 }
 
+test "the reckoning dates a turn of the snow that no entry tells" {
+  (seed, reckoning) = each(
+    (52, "of famine. Snow came back into the flock in 288. Edna II lays snow,"),
+    (8, "of famine. Snow came back into the flock in 248. There is snow on the shelf,"),
+    (1077, "of famine. The last snow fell in 82. There is no snow,"),
+  )
+
+  expect says(Annals.new(seed).reckoning, reckoning)
+}
+
 const first_snow_hen = BirdId(5)
 
 fn audit(annals: Annals) {
