@@ -1,7 +1,7 @@
 // What the chronicle says in its opening and in its reckoning.
 import /src/register { BirdId }
 import /src/words
-import ./reader { Annals, says }
+import ./reader { Annals, Entry, Kind, says }
 
 test "the opening and the reckoning agree with the record" (seed: Int) {
   annals = Annals.new(seed)
@@ -27,6 +27,30 @@ test "each account of the snow's prospects is true" {
   )
 
   audit(Annals.saying(seed, phrase))
+}
+
+test "the reckoning follows on from whichever word on the snow was the last" {
+  (seed, last_word): (Int, Kind?) = each(
+    (6, none),
+    (1077, none),
+    (3, :snow_lost),
+    (52, :snow_lost),
+    (1, :snow_found),
+    (2625, :snow_found),
+    (8, :snow_lost_again),
+    (11, :snow_lost_again),
+  )
+
+  annals = Annals.new(seed)
+  expect last_word_on_snow(annals)?.kind() == last_word
+  audit(annals)
+}
+
+test "a loss of the snow that there was no room to print isn't the last word" {
+  expect last_word_on_snow(Annals.new(12270))?.kind() == :snow_lost_again
+  annals = Annals.new(12270, "A B C D E F".words().map(letter => "{letter} ".repeat(6)))
+  expect last_word_on_snow(annals)?.kind() == :snow_found
+  audit(annals)
 }
 
 fn audit(annals: Annals) {
@@ -80,17 +104,46 @@ fn audit_prospects(annals: Annals) {
     .filter(id => not annals.history.deaths.has(id))
   layers = living.filter(id => book.birds[id].lays(:snow))
   speckled = living.count(id => book.birds[id].traits.carries(:snow))
+  is_shelved = book.eggs.any(egg => egg.weather == :snow and egg.fate is :shelved)
+  lead = "of famine. {missing_turn(annals, has_snow: is_shelved or not layers.is_empty())}"
   text = annals.reckoning
   if not layers.is_empty() {
-    expect layers.any(hen => says(text, "of famine. {annals.bird(hen)} lays snow,"))
-  } else if book.eggs.any(egg => egg.weather == :snow and egg.fate is :shelved) {
-    expect says(text, "There is snow on the shelf")
+    expect layers.any(hen => says(text, "{lead}{annals.bird(hen)} lays snow,"))
+  } else if is_shelved {
+    expect says(text, "{lead}There is snow on the shelf")
   } else if speckled == 0 {
-    expect says(text, "There is no snow, and not a speckled bird left.")
+    expect says(text, "{lead}There is no snow, and not a speckled bird left.")
   } else {
     expect says(
       text,
-      "There is no snow. The yard contains {words.counted(speckled, "speckled bird")},",
+      "{lead}There is no snow. The yard contains {words.counted(speckled, "speckled bird")},",
     )
   }
+}
+
+fn last_word_on_snow(annals: Annals) -> Entry? {
+  annals.entries().last_where(entry => entry.kind() is :snow_lost | :snow_found | :snow_lost_again)
+}
+
+// What a reader has to be told, to get from the last word on the snow to the reckoning.
+fn missing_turn(annals: Annals, has_snow: Bool) -> Text {
+  last = last_word_on_snow(annals)
+  is_believed_lost = last?.kind() is some(:snow_lost | :snow_lost_again)
+  if has_snow != is_believed_lost { return "" }
+
+  if not has_snow {
+    for year in reverse 1..=300 {
+      if annals.storms_in(year).any(storm => storm.weather == :snow) {
+        return "The last snow fell in {year}. "
+      }
+    }
+  } else if last is some(loss) {
+    for year in loss.year..=300 {
+      if annals.history.book.birds.any(bird => bird.born == year and bird.lays(:snow)) {
+        return "Snow came back into the flock in {year}. "
+      }
+    }
+  }
+
+  panic("the record has no such turn")
 }
