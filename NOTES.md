@@ -27,6 +27,7 @@
 7. The chronicle covers three centuries, and is short enough to read aloud.
 8. Every date, name, number, kinship and cause in the chronicle agrees with the record.
 9. No bird shares a name with a Keeper, a child or a house.
+10. Whenever the reckoning differs from the last word on the snow, it gives the true year of the change.
 
 ## Other rules
 - An egg holds its mother's weather. The hen inside it may lay something else, or be a cockerel.
@@ -50,6 +51,11 @@
   return. Other events are a selection, and are dropped if they'd take the text past 2,000 words.
   Names count as words, so a name of many words can crowd them out, or overrun that length.
 - The snow's return is the first snow after its loss, even if that's late, strays or comes indoors.
+- The last word on the snow is the last entry on its loss or return that's printed. If that's a loss,
+  and a living hen lays snow or some is on the shelf, the reckoning says "Snow came back into the
+  flock in YEAR", when the first snow-laying hen after that loss was hatched. If it's a return, or
+  there's none, and there's no snow, it says "The last snow fell in YEAR", counting snow of any kind.
+  Either sentence comes straight after the count of famines.
 - A first hen's name passes from eldest daughter to eldest daughter, with a regnal number.
 - No two houses share a name. After the thirteenth, the surnames come round again with "Fitz".
 - A hen keeps her given name. A Keeper, child or house that would share it, ignoring case and any

@@ -14,7 +14,7 @@ import ./telling/voice { Voice }
 // About thirteen minutes, read aloud.
 const word_budget = 2000
 
-pub fn write(seed: Int, hen_names: [Text]) -> Text uses nothing {
+pub fn write(seed: Int, hen_names: [Text], budget: Int = word_budget) -> Text uses nothing {
   story = Story.new(seed, hen_names)
   var voice = Voice.new(seed)
 
@@ -23,12 +23,26 @@ pub fn write(seed: Int, hen_names: [Text]) -> Text uses nothing {
     + snow.passages(story, edit voice)
     + anecdotes.passages(story)
     + calamities.passages(story, edit voice)
-  room = word_budget - page.word_count(assemble(story, seed, [], voice))
-  page.render(assemble(story, seed, editor.abridge(passages, room), voice))
+
+  // Whether the reckoning dates a turn of the snow depends on which passages are printed, so that
+  // sentence can't be measured beforehand. If it doesn't fit, the editor has to try again.
+  var room = budget - page.word_count(assemble(story, seed, [], none, voice))
+  loop {
+    printed = editor.abridge(passages, room)
+    blocks = assemble(story, seed, printed, snow.untold_turn(story, printed), copy voice)
+    if page.word_count(blocks) <= budget or room <= 0 { return page.render(blocks) }
+    room -= 1
+  }
 }
 
 // This has its own copy of the voice, so that the frame is worded as it was when it was measured.
-fn assemble(story: Story, seed: Int, passages: [Passage], take voice: Voice) -> List<Block> {
+fn assemble(
+  story: Story,
+  seed: Int,
+  passages: [Passage],
+  snow_turn: Text?,
+  take voice: Voice,
+) -> List<Block> {
   in_order = passages.sorted_by(entry => entry.year)
   var blocks = frame.prologue(story, seed, edit voice)
   for at, heading in reigns.headings(story) {
@@ -38,5 +52,5 @@ fn assemble(story: Story, seed: Int, passages: [Passage], take voice: Voice) -> 
     blocks.push(:paragraph(reigns.ending(story, at, edit voice)))
   }
 
-  blocks + frame.epilogue(story, edit voice)
+  blocks + frame.epilogue(story, snow_turn, edit voice)
 }

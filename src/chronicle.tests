@@ -34,6 +34,15 @@ test "it's short enough to read aloud, and fits the page" (seed: Int) {
   expect text.lines().all(line => line.size <= 72)
 }
 
+// At 842 or 843 words, this valley has room for the snow's second loss, but not for the sentence
+// too.
+test "the sentence that dates the snow's turn doesn't overrun the budget" {
+  budget = each(840..=845)
+  text = flattened(write(1079, [], budget))
+  expect text.words().count() <= budget
+  expect text.contains("Snow came back into the flock") == text.contains("last snow egg was spent")
+}
+
 test "the hens' names change nothing but the names" (seed: Int) {
   one = flattened(write(seed, ["Xanthe", "Zoë"]))
   other = flattened(write(seed, ["Wilhelmina", "小雨"]))

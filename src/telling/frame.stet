@@ -64,7 +64,7 @@ fn founders(story: Story, edit voice: Voice) -> Text {
     + "was also a cock, {cock}, {slight}."
 }
 
-pub fn epilogue(story: Story, edit voice: Voice) -> List<Block> {
+pub fn epilogue(story: Story, snow_turn: Text?, edit voice: Voice) -> List<Block> {
   book = story.history.book
   cracked = words.number(book.storms.size)
   hatched = words.number(book.birds.size - book.founder_count)
@@ -84,7 +84,7 @@ pub fn epilogue(story: Story, edit voice: Voice) -> List<Block> {
       "In {history.last_year} years there were laid "
         + "{words.counted(book.eggs.size, "egg")}, of which "
         + "{cracked} were cracked and {hatched} hatched, leaving {waiting} on the shelf. We "
-        + "have had {famines} of famine. {snow.prospects(story)}"
+        + "have had {famines} of famine. {snow_turn else ""} {snow.prospects(story)}"
     ),
     :paragraph(farewell),
   ]

@@ -4,8 +4,16 @@ import /src/words
 // When there isn't room for everything, the later of these are left out first.
 pub type Importance = essential | great | notable | minor
 
+pub type SnowTurn = lost | found
+
 // One dated entry. Its text follows a date such as "In 45", and `after` follows its paragraph.
-pub data Passage { year: Int, importance: Importance, text: Text, after: List<Block> = [] }
+pub data Passage {
+  year: Int,
+  importance: Importance,
+  text: Text,
+  after: List<Block> = [],
+  snow_turn: SnowTurn? = none,  // If it tells of the snow's loss or return.
+}
 
 // Lays out passages that are in order of year.
 pub fn dated(passages: [Passage]) -> List<Block> {

@@ -15,7 +15,12 @@ pub fn passages(story: Story, edit voice: Voice) -> List<Passage> {
   child =
     story.names.child(voice.phrase("child", ["Tib", "Wenna", "Posy", "Linnet", "Emmot", "Annis"]))
   var told: List<Passage> = [
-    Passage { year: lost.year, importance: :essential, text: loss(story, lost, child, edit voice) },
+    Passage {
+      year: lost.year,
+      importance: :essential,
+      text: loss(story, lost, child, edit voice),
+      snow_turn: :lost,
+    },
   ]
 
   found = first_snow_after(story.history, lost.year) else return told
@@ -23,13 +28,14 @@ pub fn passages(story: Story, edit voice: Voice) -> List<Passage> {
     year: found.year,
     importance: :essential,
     text: recovery(story, lost, found, child, edit voice),
+    snow_turn: :found,
   })
 
   if snows.first_where(storm => storm.year > found.year and storm.occasion == :child)
       is some(again) {
     text = "the last snow egg was spent to please a child. I have checked, and am not copying "
       + "the same page twice."
-    told.push(Passage { year: again.year, importance: :great, text })
+    told.push(Passage { year: again.year, importance: :great, text, snow_turn: :lost })
   }
 
   told
@@ -147,6 +153,48 @@ spec fn gave_snow(book: Register, parent: BirdId, child: BirdId) -> Bool {
   egg = book.eggs.get(Int(id)) else return false
   (egg.dam == parent and bird.traits.from_dam == :snow)
     or (egg.sire == parent and bird.traits.from_sire == :snow)
+}
+
+// If the snow's prospects differ from the last word on it among the `printed` passages, this is a
+// sentence that dates the change.
+pub fn untold_turn(story: Story, printed: [Passage]) -> Text? {
+  book = story.history.book
+  has_snow = not story.history.flock.living(book, bird => bird.lays(:snow)).is_empty()
+    or not book.shelved(egg => egg.weather == :snow).is_empty()
+  last_word = printed.last_where(entry => entry.snow_turn is not none)
+  if last_word is some(entry) and entry.snow_turn == :lost {
+    if not has_snow { return none }
+    year = first_snow_hen_after(book, entry.year) else panic("a loss leaves no hen and no egg")
+    return "Snow came back into the flock in {year}."
+  }
+
+  if has_snow { none } else { "The last snow fell in {try last_snow(story.history)}." }
+}
+
+// The year that she was hatched.
+fn first_snow_hen_after(book: Register, year: Int) -> Int? {
+  claim if result is some(found) {
+    found > year and book.birds.any(bird => bird.lays(:snow) and bird.born == found)
+  }
+
+  claim every bird in book.birds {
+    if bird.lays(:snow) and bird.born > year { result is some(found) and found <= bird.born }
+  }
+
+  book.birds.filter(bird => bird.lays(:snow) and bird.born > year).min_by(bird => bird.born)?.born
+}
+
+// The year that it fell.
+fn last_snow(history: History) -> Int? {
+  claim if result is some(found) {
+    history.book.storms.any(storm => storm.weather == :snow and storm.year == found)
+  }
+
+  claim every storm in history.book.storms {
+    if storm.weather == :snow { result is some(found) and storm.year <= found }
+  }
+
+  history.book.storms.last_where(storm => storm.weather == :snow)?.year
 }
 
 // Where the snow stands at the end of the chronicle.
