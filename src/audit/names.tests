@@ -1,4 +1,4 @@
-// That a listener can tell every bird from every person.
+// What the birds are called, and that a listener can tell every bird from every person.
 import random
 import /src/register { BirdId }
 import ./reader { Annals, says }
@@ -48,6 +48,12 @@ test "a name that only resembles a person's renames nobody" {
     "Mildred the Dim",
   )
   expect says(Annals.new(18, [hen]).text, "Mildred Snell was elected")
+}
+
+test "the heiress of Elizabeth II is Elizabeth III" {
+  text = Annals.new(35, ["Elizabeth II"]).text
+  expect says(text, "the bells were rung for Elizabeth III, who")
+  expect says(text, "hatched from it Elizabeth IV, who")
 }
 
 // The ways to give a person's name to a hen without making it another name.
