@@ -28,13 +28,53 @@ test "it goes on from eldest daughter to eldest daughter, and to no other bird" 
       generations += 1
       expect names.birds[hen]
         == if generations == 1 { name } else { "{name} {words.roman(generations)}" }
-      heiress = book.birds.find_where(bird => {
-        bird.sex == :hen and bird.egg is some(egg) and Int(book.eggs[egg].dam) == hen
-      })
+      heiress = eldest_daughter(book, hen)
     }
 
     expect names.birds.count(bird => bird.starts_with(name)) == generations
   }
+}
+
+// Given names, each with what its heiresses are called and the number that they count on from.
+const dynasties: List<(Text, Text, Int)> = [
+  ("Elizabeth", "Elizabeth", 1),
+  ("Elizabeth I", "Elizabeth", 1),
+  ("Elizabeth II", "Elizabeth", 2),
+  ("ELIZABETH IV", "ELIZABETH", 4),
+  ("Elizabeth XIX", "Elizabeth", 19),
+  ("Elizabeth XX", "Elizabeth", 20),
+  ("Elizabeth XXI", "Elizabeth XXI", 1),
+  ("Elizabeth iii", "Elizabeth iii", 1),
+  ("Elizabeth IIII", "Elizabeth IIII", 1),
+  ("Agnes II", "Agnes", 2),
+  ("Old Meg IX", "Old Meg", 9),
+  ("Anne V Again", "Anne V Again", 1),
+  ("V", "V", 1),
+]
+
+test "an heiress has the next number after her mother's that no elder bird has" (seed: Int) {
+  var rng = random.new(seed)
+  given = rng.sample(dynasties, 6)
+  history = History.new(seed)
+  birds = Names.new(history, seed, given.map(dynasty => dynasty.0)).birds
+  for founder, (name, stem, first) in given {
+    expect birds[founder] == name
+
+    var hen = founder, number = first
+    while eldest_daughter(history.book, hen) is some(heiress) {
+      elders = birds[..heiress].map(bird => bird.lower_ascii())
+      number += 1
+      while elders.has("{stem} {words.roman(number)}".lower_ascii()) { number += 1 }
+      expect birds[heiress] == "{stem} {words.roman(number)}"
+      hen = heiress
+    }
+  }
+}
+
+fn eldest_daughter(book: Register, hen: Int) -> Int? {
+  book.birds.find_where(bird => {
+    bird.sex == :hen and bird.egg is some(egg) and Int(book.eggs[egg].dam) == hen
+  })
 }
 
 // A regnal number is a word, and the number of words decides which events there's room for.
