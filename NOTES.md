@@ -6,8 +6,6 @@
   it. The chronicle ends by counting the eggs that are still waiting.
 - **Are pictures or sound wanted?** The spec gives formats for them, but asks for a plain text
   chronicle. The program makes only text.
-- **Should a given name's own numeral count?** It doesn't, so the heiress of "Elizabeth II" is
-  "Elizabeth II II". The alternative is "Elizabeth III".
 - **Should a name's length be limited?** It isn't. Six names of five or six words crowd out an event
   in about one chronicle in fourteen, and at about thirty words each they can overrun 2,000 words.
 - **May a Keeper starve with rain on the shelf?** A Keeper never cracks more rough weather for the
@@ -56,7 +54,9 @@
   flock in YEAR", when the first snow-laying hen after that loss was hatched. If it's a return, or
   there's none, and there's no snow, it says "The last snow fell in YEAR", counting snow of any kind.
   Either sentence comes straight after the count of famines.
-- A first hen's name passes from eldest daughter to eldest daughter, with a regnal number.
+- A first hen's name passes from eldest daughter to eldest daughter, with a regnal number. If it has
+  two words or more and ends in a Roman numeral from I to XX, in capitals, they count on from there.
+  They skip any name that a bird already has.
 - No two houses share a name. After the thirteenth, the surnames come round again with "Fitz".
 - A hen keeps her given name. A Keeper, child or house that would share it, ignoring case and any
   numeral (Roman or in figures), takes a stand-in throughout, and nobody else is renamed. The first

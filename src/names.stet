@@ -209,16 +209,28 @@ fn surname(edit families: Pool) -> Text {
   "Fitz".repeat(rounds) + families.draw()
 }
 
-// Adds a regnal number if the name has been used before.
+// Gives a name the next free regnal number, if it has been used before.
 fn numbered(name: Str, edit taken: Set<Text>) -> Text {
-  var full = "{name}", number = 1
+  (stem, first) = regnal_parts(name)
+  var full = "{name}", number = first
   while taken.has(unicode.name_key(full)) {
     number += 1
-    full = "{name} {words.roman(number)}"
+    full = "{stem} {words.roman(number)}"
   }
 
   taken.add(unicode.name_key(full))
   full
+}
+
+// "Elizabeth II" is the second Elizabeth. A name that doesn't end in I to XX is the first of its
+// kind.
+fn regnal_parts(name: Str) -> (Str, Int) {
+  (stem, some(numeral)) = name.cut_last(' ') else return (name, 1)
+  if words.from_roman(numeral) is some(number) and number <= 20 {
+    (stem, number)
+  } else {
+    (name, 1)
+  }
 }
 
 // Shuffled names, which come round again when they run out.
