@@ -27,3 +27,20 @@ test "says what's wrong, and prints no chronicle" with scenarios {
       is CommandResult { exit_code: 1, stdout: "", .. }
   })
 }
+
+test "refuses a name that's too long, and gives the limits" with scenarios {
+  arguments = each("1 Dot 'The Very Old Hen Of The Yard'", "1 {"A".repeat(61)}")
+  with_tool(() => {
+    expect run_command(arguments) == CommandResult {
+      exit_code: 2,
+      stderr: "annals: a hen's name is too long: give at most six words and 60 characters\n",
+    }
+  })
+}
+
+test "takes a name that's just within both limits" with scenarios {
+  with_tool(() => {
+    printed = run_command("3 'Her Most Serene Highness Wilhelmina Featherstonehaugh-Smythe'")
+    expect printed.exit_code == 0 and printed.stdout.contains("Featherstonehaugh-Smythe")
+  })
+}
