@@ -34,6 +34,23 @@ test "it's short enough to read aloud, and fits the page" (seed: Int) {
   expect text.lines().all(line => line.size <= 72)
 }
 
+type NameLength = Int where 1 <= it <= 8  // In words.
+
+test "names of any length are refused, or leave it short enough" (seed: Int, length: NameLength) {
+  hens = "A B C D E F".words().map(letter => "{letter} ".repeat(length))
+  if length > 6 {
+    expect write(seed, hens) fails _
+  } else {
+    expect flattened(write(seed, hens)).words().count() <= 2000
+  }
+}
+
+// Of the valleys that were searched, these had the most that can't be left out.
+test "the longest names fit in the most crowded valleys" {
+  hens = "A B C D E F".words().map(letter => "{letter} ".repeat(6))
+  expect flattened(write(each(12270, 2012150, 16776), hens)).words().count() <= 2000
+}
+
 // At 842 or 843 words, this valley has room for the snow's second loss, but not for the sentence
 // too.
 test "the sentence that dates the snow's turn doesn't overrun the budget" {

@@ -122,6 +122,20 @@ test "the stand-ins don't run out, even if some of them are given" {
   expect Set.of(people).size == people.size
 }
 
+test "a name may have six words and 60 code points, however it's spaced or encoded" {
+  word_count = each(1, 6, 7)
+  length = each(13, 60, 61)
+  letter = each("a", "é", "雨", "🐔", "\u{301}")
+  gap = each(" ", "   ", "\u{a0}")
+  parts = List.filled(word_count - 1, "x") + ["x" + letter.repeat(length - 2 * word_count + 1)]
+  name = "{gap}{parts.join(gap)}{gap}"
+  if word_count <= 6 and length <= 60 {
+    expect checked(["Dot", name]) == ["Dot", parts.join(" ")]
+  } else {
+    expect checked(["Dot", name]) fails _
+  }
+}
+
 expect checked(["  Old   Meg "]) == ["Old Meg"]
 expect checked(["a", "b", "c", "d", "e", "f"]).size == 6
 expect checked(["a", "b", "c", "d", "e", "f", "g"]) fails :too_many
