@@ -6,8 +6,6 @@
   it. The chronicle ends by counting the eggs that are still waiting.
 - **Are pictures or sound wanted?** The spec gives formats for them, but asks for a plain text
   chronicle. The program makes only text.
-- **Should a name's length be limited?** It isn't. Six names of five or six words crowd out an event
-  in about one chronicle in fourteen, and at about thirty words each they can overrun 2,000 words.
 - **May a Keeper starve with rain on the shelf?** A Keeper never cracks more rough weather for the
   fields than the barley can stand unharmed, even if a drought is worse (seed 13, in 195). The
   alternative is to lose a sheaf and save the rest, which would change many histories.
@@ -22,7 +20,8 @@
 4. Harvests follow from the weather released, famines from harvests, and overthrows from famines.
 5. Each new breed gets one boxed notice, and only a real storm disproves it.
 6. The same seed gives the same history, whatever the hens are called.
-7. The chronicle covers three centuries, and is short enough to read aloud.
+7. The chronicle covers three centuries, and is short enough to read aloud: at most 2,000 words, with
+   any names that are accepted.
 8. Every date, name, number, kinship and cause in the chronicle agrees with the record.
 9. No bird shares a name with a Keeper, a child or a house.
 10. Whenever the reckoning differs from the last word on the snow, it gives the true year of the change.
@@ -47,7 +46,7 @@
   barley by itself and the rough weather wouldn't.
 - Every reign and new breed is told, and so are the first loss of the snow to a child and its first
   return. Other events are a selection, and are dropped if they'd take the text past 2,000 words.
-  Names count as words, so a name of many words can crowd them out, or overrun that length.
+  Names count as words, so a name of many words can crowd them out.
 - The snow's return is the first snow after its loss, even if that's late, strays or comes indoors.
 - The last word on the snow is the last entry on its loss or return that's printed. If that's a loss,
   and a living hen lays snow or some is on the shelf, the reckoning says "Snow came back into the

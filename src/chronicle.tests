@@ -39,7 +39,7 @@ type NameLength = Int where 1 <= it <= 8  // In words.
 test "names of any length are refused, or leave it short enough" (seed: Int, length: NameLength) {
   hens = "A B C D E F".words().map(letter => "{letter} ".repeat(length))
   if length > 6 {
-    expect write(seed, hens) fails _
+    expect write(seed, hens) fails :too_long
   } else {
     expect flattened(write(seed, hens)).words().count() <= 2000
   }

@@ -52,10 +52,14 @@ pub fn Person.their(self) -> Str {
   if @is_woman { "her" } else { "his" }
 }
 
+const max_name_words = 6
+const max_name_characters = 60
+
 pub table BadNames | message: LogLine {
   too_many         | "the valley begins with six hens, so give at most six names"
   blank            | "a hen's name can't be blank"
   unprintable      | "a hen's name can't have control characters in it"
+  too_long         | "a hen's name is too long: give at most six words and 60 characters"
   repeated         | "no two of the first hens can have the same name"
 }
 
@@ -104,6 +108,12 @@ fn checked(given: [Text]) -> List<Text> {
   }
 
   tidy = given.map(name => unicode.words(name).join(" "))
+  if tidy.any(
+    name => name.words().count() > max_name_words or name.char_count() > max_name_characters
+  ) {
+    fail BadNames.too_long
+  }
+
   keys = tidy.map(name => unicode.name_key(name))
   if keys.any(key => key.is_blank()) { fail BadNames.blank }
   if Set.of(keys).size < keys.size { fail BadNames.repeated }

@@ -132,7 +132,7 @@ test "a name may have six words and 60 code points, however it's spaced or encod
   if word_count <= 6 and length <= 60 {
     expect checked(["Dot", name]) == ["Dot", parts.join(" ")]
   } else {
-    expect checked(["Dot", name]) fails _
+    expect checked(["Dot", name]) fails :too_long
   }
 }
 

@@ -9,14 +9,24 @@ grep -q Mabel printed
 "$PROGRAM" 8 Mabel > other
 if cmp -s printed other; then echo "seeds 7 and 8 gave the same chronicle"; exit 1; fi
 
-for seed in -9223372036854775808 9223372036854775807 $(seq 0 300); do
-  "$PROGRAM" "$seed" > annals
+check_length() {
+  "$PROGRAM" "$@" > annals
   grep -q 'THE RECKONING' annals
   words=$(grep -v -e '+--' annals | tr -d '|' | wc -w)
-  if [ "$words" -gt 2000 ]; then echo "seed $seed has $words words"; exit 1; fi
+  if [ "$words" -gt 2000 ]; then echo "seed $1 has $words words"; exit 1; fi
+}
+
+# With one more letter, this is as long as a name can be: six words and 60 characters.
+longest="$(printf '%049d' 0) b c d e f"
+for seed in -9223372036854775808 9223372036854775807 $(seq 0 300); do
+  check_length "$seed"
+  check_length "$seed" "a$longest" "b$longest" "c$longest" "d$longest" "e$longest" "f$longest"
 done
 
-# Names may be of any length.
-long=$(printf '%050000d' 0)
-"$PROGRAM" 1 "a$long" "b$long" "c$long" "d$long" "e$long" "f$long" > annals
-grep -q 'THE RECKONING' annals
+# A huge name is refused like any other that's too long.
+huge=$(printf '%050000d' 0)
+status=0
+"$PROGRAM" 1 "a$huge" "b$huge" "c$huge" "d$huge" "e$huge" "f$huge" > annals 2> error || status=$?
+[ "$status" -eq 2 ]
+[ ! -s annals ]
+grep -q 'too long' error
