@@ -9,6 +9,12 @@ test "a promise isn't said to have held if it was broken in a falling hoard" {
   audit(Annals.new(each(10, 60, 77, 97)))
 }
 
+test "a notice's wording suits its weather, in a valley with both dew and hail" {
+  annals = Annals.saying(3, "Lays dew.")
+  expect says(annals.text, "Lays hail.")
+  audit(annals)
+}
+
 // What a reader takes each promise to rule out, and the words that report such a thing.
 table Pledge | word: Str        | fault: Habit | deeds: List<Text> {
   punctual   | "Punctual"       | :tardy       | ["November", "the carols", "Christmas"]
@@ -23,6 +29,49 @@ fn Pledge.is_broken_by(self, storm: Storm) -> Bool {
   storm.habit == @fault and (self != :keeping or storm.occasion == :by_itself)
 }
 
+// The words by which a reader knows that each part of a notice is about its weather.
+table signs_in_title(weather: Weather) -> List<Text> {
+  :rainbow       => ["COVENANT", "RIBBON", "PAINTED"]
+  :sideways_rain => ["SIDELONG", "HORIZONTAL", "UMBRELLA"]
+  :cloudburst    => ["SUDDEN", "DRENCHER", "NOAH"]
+  :dew           => ["DAWN", "DISCRETION", "MARVEL"]
+  :hot_wind      => ["LAUNDRESS", "BELLOWS", "SCARLET"]
+  :swelter       => ["DOG-DAY", "OPPRESSOR", "SULTRY"]
+  :mirage        => ["DISTANT", "ALLEGED", "TRAVELLER"]
+  :hail          => ["GLAZIER", "PELTING", "GLOBE"]
+  :galloping_fog => ["COURIER", "FLYING", "EXPRESS"]
+  :muttering_fog => ["GRUMBLER", "COUNCILLOR", "AUNT"]
+  else           => []
+}
+
+table signs_in_boast(weather: Weather) -> List<Text> {
+  :rainbow       => ["colours", "Waters and ripens"]
+  :sideways_rain => ["undersides", "walls"]
+  :cloudburst    => ["month's rain", "little time"]
+  :dew           => ["the falling", "Each drop"]
+  :hot_wind      => ["Dries", "the south"]
+  :swelter       => ["intimidation", "close heat"]
+  :mirage        => ["lake", "apparent size"]
+  :hail          => ["round", "heavy cropper"]
+  :galloping_fog => ["Be lost", "business"]
+  :muttering_fog => ["Company", "tone of thunder"]
+  else           => []
+}
+
+table signs_in_directions(weather: Weather) -> List<Text> {
+  :rainbow       => ["both ends", "red uppermost"]
+  :sideways_rain => ["field next to", "behind"]
+  :cloudburst    => ["sheep", "upper window"]
+  :dew           => ["overnight", "stockinged"]
+  :hot_wind      => ["Peg down", "butter"]
+  :swelter       => ["lie down", "quarrels"]
+  :mirage        => ["trout", "elsewhere"]
+  :hail          => ["bucket", "one stone"]
+  :galloping_fog => ["the gate", "to ride"]
+  :muttering_fog => ["answer", "earshot"]
+  else           => []
+}
+
 const first_weathers: List<Weather> = [:drizzle, :sunshine, :gale, :thunder, :fog, :snow]
 
 fn audit(annals: Annals) {
@@ -33,6 +82,7 @@ fn audit(annals: Annals) {
     [birth] = entries.filter(entry => says(entry.notice, "Lays {weather.noun}."))
       else panic("a new breed has exactly one notice")
     audit_birth(annals, BirdId(first_hen), birth)
+    audit_notice(weather, birth.notice)
 
     reports = entries.filter(entry => {
       entry.kind() == :disproof and says(entry.text, "the {weather.noun} of the")
@@ -65,6 +115,15 @@ fn audit_birth(annals: Annals, id: BirdId, birth: Entry) {
   expect says(birth.text, "the {hen.traits.from_dam.name} of {annals.bird(egg.dam)}")
   expect says(birth.text, "the {hen.traits.from_sire.name} of {annals.bird(egg.sire)}")
   if says(birth.text, "spared") { expect says(birth.text, "an egg of {egg.weather.noun},") }
+}
+
+fn audit_notice(weather: Weather, notice: Str) {
+  (title, some(body)) = notice.cut_text(" Lays {weather.noun}. ") else panic("no weather")
+  (boast, some(rest)) = body.cut_text(" HABIT: ") else panic("no habit")
+  (_, some(directions)) = rest.cut_text(" TO USE: ") else panic("no directions")
+  expect Weather.all.filter(one => says_any(title, signs_in_title(one))) == [weather]
+  expect Weather.all.filter(one => says_any(boast, signs_in_boast(one))) == [weather]
+  expect Weather.all.filter(one => says_any(directions, signs_in_directions(one))) == [weather]
 }
 
 fn audit_promise(annals: Annals, weather: Weather, birth: Entry, reports: [Entry]) {
