@@ -9,9 +9,9 @@ test "a promise isn't said to have held if it was broken in a falling hoard" {
   audit(Annals.new(each(10, 60, 77, 97)))
 }
 
-test "a notice's wording suits its weather, in a valley with both dew and hail" {
+test "a notice's wording suits its weather and its promise" {
   annals = Annals.saying(3, "Lays dew.")
-  expect says(annals.text, "Lays hail.")
+  expect says(annals.text, "Lays hail.") and says(annals.text, "HABIT: Gentle.")
   audit(annals)
 }
 
@@ -22,6 +22,14 @@ table Pledge | word: Str        | fault: Habit | deeds: List<Text> {
   keeping    | "Keeps well"     | :brittle     | ["untouched", "broke out", "coughed"]
   loyal      | "Never strays"   | :wandering   | ["over the hill", "coast road", "a pedlar"]
   outdoor    | "Stays outdoors" | :intrusive   | ["bedroom", "evensong", "the dairy"]
+}
+
+table signs_in_flourish(pledge: Pledge) -> List<Text> {
+  :punctual => ["Clocks", "early", "curate"]
+  :gentle   => ["invalids", "may hold it", "wake a cat"]
+  :keeping  => ["godchild", "Shell", "with age"]
+  :loyal    => ["fencing", "its owner", "when called"]
+  :outdoor  => ["its place", "carpets", "stairs"]
 }
 
 // A brittle egg has kept well enough if it lasted until something else cracked it.
@@ -120,10 +128,14 @@ fn audit_birth(annals: Annals, id: BirdId, birth: Entry) {
 fn audit_notice(weather: Weather, notice: Str) {
   (title, some(body)) = notice.cut_text(" Lays {weather.noun}. ") else panic("no weather")
   (boast, some(rest)) = body.cut_text(" HABIT: ") else panic("no habit")
-  (_, some(directions)) = rest.cut_text(" TO USE: ") else panic("no directions")
+  (habit, some(directions)) = rest.cut_text(" TO USE: ") else panic("no directions")
   expect Weather.all.filter(one => says_any(title, signs_in_title(one))) == [weather]
   expect Weather.all.filter(one => says_any(boast, signs_in_boast(one))) == [weather]
   expect Weather.all.filter(one => says_any(directions, signs_in_directions(one))) == [weather]
+
+  (promise, some(flourish)) = habit.cut_text(". ") else panic("no flourish")
+  suited = Pledge.all.filter(one => says_any(flourish, signs_in_flourish(one)))
+  expect suited.map(one => one.word) == [promise]
 }
 
 fn audit_promise(annals: Annals, weather: Weather, birth: Entry, reports: [Entry]) {
