@@ -1,17 +1,9 @@
 # Notes
 
 ## Open questions
-- **May an egg wait?** The spec says that every egg must be cracked or hatched, and also that thunder
-  is hoarded. So an egg may wait on the shelf for any number of years, and has no other way to leave
-  it. The chronicle ends by counting the eggs that are still waiting.
-- **Are pictures or sound wanted?** The spec gives formats for them, but asks for a plain text
-  chronicle. The program makes only text.
-- **May a Keeper starve with rain on the shelf?** A Keeper never cracks more rough weather for the
-  fields than the barley can stand unharmed, even if a drought is worse (seed 13, in 195). The
-  alternative is to lose a sheaf and save the rest, which would change many histories.
-- **Must the snow's story go as the spec tells it?** Nothing is scripted. The snow may be back in a
-  few years and not generations (seed 86). In about one valley in a thousand its last egg goes off by
-  itself, and only the reckoning says that it's gone (seed 1077).
+- **What gives way if the reigns, the notices and the snow alone pass 2,000 words?** They're never
+  cut, so the chronicle would run over. No such valley is known: with six names of six words, the most
+  in 170,000 seeds was 1,673 words (seed 12270). The alternative is to cut their jokes.
 
 ## Rules that must always hold
 1. Every storm comes from an egg that a hen laid, and is the weather that she lays.
@@ -27,6 +19,9 @@
 10. Whenever the reckoning differs from the last word on the snow, it gives the true year of the change.
 
 ## Other rules
+- The program makes only text, and no pictures or sound.
+- An egg may wait on the shelf for any number of years, and leaves it only by being cracked or
+  hatched. The chronicle ends by counting the eggs that are still waiting.
 - An egg holds its mother's weather. The hen inside it may lay something else, or be a cockerel.
 - Two different strains make a new breed, of which there are ten. Snow is the exception: it hides
   behind any other strain, and shows only as speckles. Its return isn't a new breed, and has no notice.
@@ -35,6 +30,8 @@
 - "Keeps well" is broken only by an egg that goes off by itself. A promise that's broken only in a
   falling hoard is neither disproved nor said to have held.
 - The last cock, and the last hen to lay good rain or warmth, don't die until they're replaced.
+- A Keeper never cracks more rough weather for the fields than the barley can stand unharmed, and so
+  may starve with rough rain on the shelf.
 - A Keeper falls at the second famine after the reign's first ten years, or at once if rough weather
   wrecks the granary.
 - A want of rain or warmth is blamed first on an egg that missed the fields, then on one that was
@@ -47,6 +44,7 @@
 - Every reign and new breed is told, and so are the first loss of the snow to a child and its first
   return. Other events are a selection, and are dropped if they'd take the text past 2,000 words.
   Names count as words, so a name of many words can crowd them out.
+- The snow's story isn't scripted. It may be back within a few years, or never.
 - The snow's return is the first snow after its loss, even if that's late, strays or comes indoors.
 - The last word on the snow is the last entry on its loss or return that's printed. If that's a loss,
   and a living hen lays snow or some is on the shelf, the reckoning says "Snow came back into the
