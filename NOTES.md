@@ -1,9 +1,7 @@
 # Notes
 
 ## Open questions
-- **What gives way if the reigns, the notices and the snow alone pass 2,000 words?** They're never
-  cut, so the chronicle would run over. No such valley is known: with six names of six words, the most
-  in 170,000 seeds was 1,673 words (seed 12270). The alternative is to cut their jokes.
+None.
 
 ## Rules that must always hold
 1. Every storm comes from an egg that a hen laid, and is the weather that she lays.
@@ -13,10 +11,14 @@
 5. Each new breed gets one boxed notice, and only a real storm disproves it.
 6. The same seed gives the same history, whatever the hens are called.
 7. The chronicle covers three centuries, and is short enough to read aloud: at most 2,000 words, with
-   any names that are accepted.
+   any names that are accepted. Should its uncut parts alone ever pass that, they're told whole.
 8. Every date, name, number, kinship and cause in the chronicle agrees with the record.
 9. No bird shares a name with a Keeper, a child or a house.
 10. Whenever the reckoning differs from the last word on the snow, it gives the true year of the change.
+11. Every egg is counted in exactly one hen's life and one cock's, under its true fate, so the lives
+    add up to the reckoning.
+12. A life agrees with the record, the chronicle and every other life, in each name, date, pedigree
+    and blame.
 
 ## Other rules
 - The program makes only text, and no pictures or sound.
@@ -61,3 +63,24 @@
   A hen called "Mildred Snell" or "Mildred the Tender" displaces a Keeper who's known as that.
 - A given name can't be blank, hold control characters, or match another apart from case.
 - `--out` replaces a file that's already there.
+
+## Rules of a life
+- `--life` finds any hen or cock, ignoring case and untidy spaces. The limits on given names don't
+  apply to it. A bird who's asked for twice is told twice, and lives have no limit on their words.
+- If any name is unknown, nothing is printed or saved, and "no bird" is said of each such name.
+- A life has three paragraphs: birth, works and posterity. Sentences that don't apply are left out.
+- Each of a bird's two strains is traced to a founder, through the parents who passed it on. Where an
+  ancestor had it from both, the line follows the elder, or the mother if both are founders.
+- An egg is cracked for the fields, cracked for ceremony, spent on a child, lost with the shelf, burst
+  unaided, hatched or still waiting. A life counts them in that order, and omits a fate that has none.
+- Only a hen has a breed, and only a new breed is named, by its notice's title. Its first hen founded
+  it. Its promise was broken by the hen whose egg made the one storm that disproves the notice.
+- A hen is blamed for each famine whose account would name her, because her egg missed the fields or
+  had her temper, and brought down the Keepers who were overthrown in those. No hen is blamed in a
+  year when the shelf fell.
+- A broken promise, a famine and an overthrow count whether or not the chronicle tells them.
+- Every chick is listed, in order of hatching. It's posthumous if it hatched in a later year than
+  that parent's death.
+- The strain of a bird with chicks lives on in the living birds whose own lives trace a strain to or
+  through it. They're listed once each, in order of hatching, and a bird isn't its own heir.
+- The verdict is the first that fits, of those for a speckled bird, a cock, a drizzle hen and the rest.
