@@ -51,6 +51,27 @@ test "the longest names fit in the most crowded valleys" {
   expect flattened(write(each(12270, 2012150, 16776), hens)).words().count() <= 2000
 }
 
+// No known valley has 2,000 words that can't be cut, so a smaller budget stands in for one.
+test "the reigns, the notices and the snow are told whole, even past the budget" {
+  (seed, budget) = (each(1, 12270), each(0, 700))
+  squeezed = write(seed, [], budget)
+  expect flattened(squeezed).words().count() > budget
+
+  marks: List<Text> = [
+    "Keeper from", "Keeper in", "Spoon", "TO USE:", "one snow egg left", "it snowed",
+  ]
+  uncut = write(seed, [])
+    .split_text("\n\n")
+    .map(block => flattened(block))
+    .filter(block => marks.any(mark => block.contains(mark)))
+  expect uncut.any(block => block.contains("it snowed"))
+
+  // The first three words may be a date that counts from an entry that has been cut.
+  for block in uncut {
+    expect flattened(squeezed).contains(block.words().list()[3..].join(" "))
+  }
+}
+
 // At 842 or 843 words, this valley has room for the snow's second loss, but not for the sentence
 // too.
 test "the sentence that dates the snow's turn doesn't overrun the budget" {
