@@ -1,8 +1,9 @@
 // How the snow was lost, and how it came back if it did.
 import /src/history { History }
-import /src/register { BirdId, Register, Storm }
+import /src/register { Register, Storm }
 import /src/words
 import ./passage { Passage }
+import ./pedigree
 import ./story { Story, neighbours }
 import ./voice { Voice }
 
@@ -87,7 +88,7 @@ fn loss(story: Story, storm: Storm, child: Str, edit voice: Voice) -> Text {
 fn recovery(story: Story, lost: Storm, found: Storm, child: Str, edit voice: Voice) -> Text {
   voice.note_described(found)
   book = story.history.book
-  line = descent(book, book.eggs[found.egg].dam)
+  line = pedigree.descent(book, book.eggs[found.egg].dam, :snow)
   var links = List<Text>()
   for at in 1..line.size {
     links.push(
@@ -122,37 +123,6 @@ fn witness(child: Str, age: Int, snow: Storm) -> Text {
     tribute = if is_underfoot { "It lay longest on" } else { "Some was carried to" }
     "{tribute} the grave of {child}, who had been the child."
   }
-}
-
-// The line by which a speckled bird's snow came down, from that bird back to the first snow hen.
-fn descent(book: Register, bird: BirdId) -> List<BirdId> {
-  require Int(bird) < book.birds.size and book.birds[bird].traits.is_speckled()
-  claim result.first() == bird
-  claim result.last() is some(founder) and Int(founder) < book.founder_count
-  claim every id in result {
-    Int(id) < book.birds.size and book.birds[id].traits.carries(:snow)
-  }
-
-  claim every at in 1..result.size { gave_snow(book, result[at], child: result[at - 1]) }
-
-  egg = book.eggs[book.birds[bird].egg else return [bird]]
-  giver = match (egg.chick.traits.from_dam, egg.chick.traits.from_sire) {
-    // If both gave it, the elder is likely to have the shorter line.
-    (:snow, :snow) => if Int(egg.dam) < Int(egg.sire) { egg.dam } else { egg.sire }
-    (:snow, _) => egg.dam
-    else => egg.sire
-  }
-
-  [bird] + descent(book, giver)
-}
-
-// A speckled parent may have handed down its other strain instead.
-spec fn gave_snow(book: Register, parent: BirdId, child: BirdId) -> Bool {
-  bird = book.birds.get(Int(child)) else return false
-  id = bird.egg else return false
-  egg = book.eggs.get(Int(id)) else return false
-  (egg.dam == parent and bird.traits.from_dam == :snow)
-    or (egg.sire == parent and bird.traits.from_sire == :snow)
 }
 
 // If the snow's prospects differ from the last word on it among the `printed` passages, this is a

@@ -1,8 +1,10 @@
+import /src/register { BirdId }
+
 test "a speckled bird descends from the first snow hen, parent by parent" (seed: Int) {
   book = Story.new(seed, []).history.book
   for id: BirdId, bird in book.birds {
     if not bird.traits.is_speckled() { continue }
-    line = descent(book, id)
+    line = pedigree.descent(book, id, :snow)
     founder = book.birds[line[line.size - 1]]
     expect line[0] == id and founder.lays(:snow) and founder.born == 0
     for at in 1..line.size {
