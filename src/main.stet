@@ -1,21 +1,34 @@
-// annals SEED [HEN...] [--out FILE]
+// annals SEED [HEN...] [--life NAME]... [--out FILE]
 import cli
 import io
+import system
+import ./biography { UnknownBirds }
 import ./chronicle
+import ./names { BadNames }
 
 // Writes three centuries of a valley whose weather comes from eggs.
 data Options {
-  seed: Int,         // a whole number of up to 18 digits, which decides the history
-  hens: List<Text>,  // names for the hens who lay drizzle, sunshine, gale, thunder, fog and snow
-  out: cli.File?,    // save the chronicle here instead of printing it
+  seed: Int,          // a whole number of up to 18 digits, which decides the history
+  hens: List<Text>,   // names for the hens who lay drizzle, sunshine, gale, thunder, fog and snow
+  lives: List<Text>,  // tell this bird's life instead of the chronicle
+  out: cli.File?,     // save the text here instead of printing it
 }
 
-Options is cli.Cli { seed as "SEED", hens as "HEN", out as "-o --out FILE" }
+Options is cli.Cli {
+  seed as "SEED", hens as "HEN", lives as "--life NAME", out as "-o --out FILE"
+}
 
 fn main() -> u8 {
   options = cli.read<Options>("annals") catch e { return cli.report(e) }
-  text = chronicle.write(options.seed, options.hens) catch e {
-    return io.report(2, "annals: {e.message}")
+  text = write(options.seed, options.hens, options.lives) catch e {
+    match e {
+      BadNames(problem) => Log.line("annals: {problem.message}")
+      UnknownBirds(unknown) => for name in unknown.names {
+        Log.line(system.unquoted_line("annals: no bird is called \"{name}\""))
+      }
+    }
+
+    return 2
   }
 
   io.save_or_print(options.out?.path(), add => add(text)) catch e {
@@ -23,4 +36,8 @@ fn main() -> u8 {
   }
 
   0
+}
+
+fn write(seed: Int, hens: [Text], lives: [Text]) -> Text {
+  if lives.is_empty() { chronicle.write(seed, hens) } else { biography.write(seed, hens, lives) }
 }

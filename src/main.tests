@@ -1,4 +1,4 @@
-import server/scenarios { CommandResult, read_file, run_command }
+import server/scenarios { CommandResult, read_file, run_command, write_file }
 
 fn with_tool(scene: fn()) { scenarios.run(main, autostart: false, scene) }
 
@@ -42,5 +42,39 @@ test "takes a name that's just within both limits" with scenarios {
   with_tool(() => {
     printed = run_command("3 'Her Most Serene Highness Wilhelmina Featherstonehaugh-Smythe'")
     expect printed.exit_code == 0 and printed.stdout.contains("Featherstonehaugh-Smythe")
+  })
+}
+
+test "prints lives in place of the chronicle, or saves the same ones" with scenarios {
+  with_tool(() => {
+    printed = run_command("1 Mabel --life Peg --life mabel")
+    expect printed == CommandResult { stdout: biography.write(1, ["Mabel"], ["Peg", "Mabel"]) }
+    expect run_command("1 --life Peg Mabel --out lives.txt --life mabel") == CommandResult {}
+    expect read_file("lives.txt") == printed.stdout
+  })
+}
+
+test "prints and saves no life if any bird is unknown" with scenarios {
+  out = each("", "--out old.txt", "--out new.txt")
+  with_tool(() => {
+    write_file("old.txt", "kept")
+    expect run_command("1 Mabel --life Mabel --life Griselda {out}")
+      == CommandResult { exit_code: 2, stderr: "annals: no bird is called \"Griselda\"\n" }
+    expect read_file("old.txt") == "kept" and read_file("new.txt") is none
+  })
+}
+
+test "names every unknown bird, and sends no control character to the terminal" with scenarios {
+  with_tool(() => {
+    expect run_command("1 --life 'Old Zoë' --life Peg --life 'a\u{1b}[2J'") == CommandResult {
+      exit_code: 2,
+      stderr: "annals: no bird is called \"Old Zoë\"\nannals: no bird is called \"a\\x1b[2J\"\n",
+    }
+  })
+}
+
+test "the first hens' names are checked for a life too" with scenarios {
+  with_tool(() => {
+    expect run_command("1 Dot dot --life Dot") == run_command("1 Dot dot")
   })
 }

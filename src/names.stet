@@ -96,6 +96,12 @@ pub fn Names.new(history: History, seed: Int, given: [Text]) -> Names {
 
 pub fn Names.bird(self, id: BirdId) -> Str { @birds[Int(id)] }
 
+// The limits on given names don't apply, since a numeral can take an heiress past them.
+pub fn Names.find_bird(self, name: Str) -> BirdId? {
+  key = unicode.name_key(tidied(name))
+  BirdId(try @birds.find_where(bird => unicode.name_key(bird) == key))
+}
+
 // What to call a child whose own name is `own`.
 pub fn Names.child(self, own: Str) -> Text {
   first_free(own, spare_children, name => not @reserved.has(name))
@@ -107,7 +113,7 @@ fn checked(given: [Text]) -> List<Text> {
     fail BadNames.unprintable
   }
 
-  tidy = given.map(name => unicode.words(name).join(" "))
+  tidy = given.map(name => tidied(name))
   if tidy.any(
     name => name.words().count() > max_name_words or name.char_count() > max_name_characters
   ) {
@@ -119,6 +125,8 @@ fn checked(given: [Text]) -> List<Text> {
   if Set.of(keys).size < keys.size { fail BadNames.repeated }
   tidy
 }
+
+fn tidied(name: Str) -> Text { unicode.words(name).join(" ") }
 
 // The names that the user gave to hens, which no person may have.
 type Reserved { keys: Set<Text> }

@@ -6,7 +6,11 @@ import ./weather { Habit, Strain, Traits, Weather }
 pub type BirdId = index of Register.birds
 pub type EggId = index of Register.eggs
 
-pub type Sex = hen | cock
+pub table Sex | they: Str | them: Str | their: Str {
+  hen         | "she"     | "her"     | "her"
+  cock        | "he"      | "him"     | "his"
+}
+
 pub data Chick { sex: Sex, traits: Traits }
 
 pub type Bird {

@@ -1,6 +1,7 @@
-// Reads a printed chronicle as a person would, so that the tests in this folder can set what it
-// says beside the record. None of them may use the code in telling/ to work out what should be
-// said.
+// Reads a printed chronicle or life as a person would, so that the tests in this folder can set
+// what it says beside the record. None of them may use the code in telling/ to work out what should
+// be said.
+import /src/biography
 import /src/chronicle
 import /src/history { History }
 import /src/names { Names }
@@ -82,6 +83,27 @@ pub fn Annals.storms_in(self, year: Int) -> List<Storm> {
 }
 
 pub fn Annals.is_famine(self, year: Int) -> Bool { @history.outcomes[year - 1].is_famine }
+
+// Each paragraph is on one line.
+pub data Life { id: BirdId, name: Text, birth: Text }
+
+// A chronicle, with the life of every bird in the order of the register.
+pub data Valley { annals: Annals, lives: List<Life> }
+
+pub fn Valley.new(seed: Int, hens: [Text] = []) -> Valley {
+  annals = Annals.new(seed, hens)
+  names = List.filled_by(annals.history.book.birds.size, at => "{annals.bird(BirdId(at))}")
+  var lives = List<Life>()
+  for at, section in biography.write(seed, hens, names).split_text("\n\n\n") {
+    [heading, birth] = section.split_text("\n\n").map(block => flattened(block))
+      else panic("the wrong number of paragraphs: {section}")
+    expect heading == "THE LIFE OF {names[at]}"
+    lives.push(Life { id: BirdId(at), name: names[at], birth })
+  }
+
+  expect lives.size == names.size
+  Valley { annals, lives }
+}
 
 // The text on one line, without the sides of its boxes.
 pub fn flattened(text: Str) -> Text {

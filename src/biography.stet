@@ -1,0 +1,15 @@
+// Puts together the lives of the birds that were asked for.
+import ./page
+import ./telling/life
+import ./telling/story { Story }
+
+pub data UnknownBirds { names: List<Text> }
+
+pub fn write(seed: Int, hen_names: [Text], wanted: [Text]) -> Text uses nothing {
+  story = Story.new(seed, hen_names)
+  unknown = wanted.filter(name => story.names.find_bird(name) is none)
+  if not unknown.is_empty() { fail UnknownBirds { names: unknown } }
+
+  birds = wanted.filter_map(name => story.names.find_bird(name))
+  page.render(birds.flat_map(bird => life.tell(story, bird)))
+}
