@@ -85,7 +85,7 @@ pub fn Annals.storms_in(self, year: Int) -> List<Storm> {
 pub fn Annals.is_famine(self, year: Int) -> Bool { @history.outcomes[year - 1].is_famine }
 
 // Each paragraph is on one line.
-pub data Life { id: BirdId, name: Text, birth: Text }
+pub data Life { id: BirdId, name: Text, birth: Text, works: Text }
 
 // A chronicle, with the life of every bird in the order of the register.
 pub data Valley { annals: Annals, lives: List<Life> }
@@ -95,14 +95,21 @@ pub fn Valley.new(seed: Int, hens: [Text] = []) -> Valley {
   names = List.filled_by(annals.history.book.birds.size, at => "{annals.bird(BirdId(at))}")
   var lives = List<Life>()
   for at, section in biography.write(seed, hens, names).split_text("\n\n\n") {
-    [heading, birth] = section.split_text("\n\n").map(block => flattened(block))
+    [heading, birth, works] = section.split_text("\n\n").map(block => flattened(block))
       else panic("the wrong number of paragraphs: {section}")
     expect heading == "THE LIFE OF {names[at]}"
-    lives.push(Life { id: BirdId(at), name: names[at], birth })
+    lives.push(Life { id: BirdId(at), name: names[at], birth, works })
   }
 
   expect lives.size == names.size
   Valley { annals, lives }
+}
+
+// Like `Annals.saying`, for a rare sentence in any bird's life.
+pub fn Valley.saying(seed: Int, phrase: Str) -> Valley {
+  valley = Valley.new(seed)
+  expect valley.lives.any(life => says(life.works, phrase))
+  valley
 }
 
 // The text on one line, without the sides of its boxes.
