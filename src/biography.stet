@@ -1,5 +1,6 @@
 // Puts together the lives of the birds that were asked for.
 import ./page
+import ./telling/breeds
 import ./telling/life
 import ./telling/story { Story }
 
@@ -11,5 +12,6 @@ pub fn write(seed: Int, hen_names: [Text], wanted: [Text]) -> Text uses nothing 
   if not unknown.is_empty() { fail UnknownBirds { names: unknown } }
 
   birds = wanted.filter_map(name => story.names.find_bird(name))
-  page.render(birds.flat_map(bird => life.tell(story, bird)))
+  new_breeds = breeds.all(story, seed)
+  page.render(birds.flat_map(bird => life.tell(story, new_breeds, bird)))
 }

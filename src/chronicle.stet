@@ -18,6 +18,7 @@ pub fn write(seed: Int, hen_names: [Text], budget: Int = word_budget) -> Text us
   story = Story.new(seed, hen_names)
   var voice = Voice.new(seed)
 
+  // Breeds come first, so that they have the titles that `breeds.all` gives them in a life.
   // Calamities come last, since they may blame a storm that another passage has described.
   passages = breeds.passages(story, seed, edit voice)
     + snow.passages(story, edit voice)

@@ -138,9 +138,22 @@ fn audit_notice(weather: Weather, notice: Str) {
   expect suited.map(one => one.word) == [promise]
 }
 
-fn audit_promise(annals: Annals, weather: Weather, birth: Entry, reports: [Entry]) {
-  [pledge] = Pledge.all.filter(one => says(birth.notice, "HABIT: {one.word}."))
+fn pledge_in(notice: Str) -> Pledge {
+  [pledge] = Pledge.all.filter(one => says(notice, "HABIT: {one.word}."))
     else panic("a notice makes exactly one promise")
+  pledge
+}
+
+// A breach in a falling hoard goes unseen.
+pub fn first_seen_breach(annals: Annals, weather: Weather, notice: Str) -> Storm? {
+  pledge = pledge_in(notice)
+  annals.history.book.storms.first_where(storm => {
+    storm.weather == weather and pledge.is_broken_by(storm) and storm.occasion != :shelf_fell
+  })
+}
+
+fn audit_promise(annals: Annals, weather: Weather, birth: Entry, reports: [Entry]) {
+  pledge = pledge_in(birth.notice)
   storms = annals.history.book.storms.filter(storm => storm.weather == weather)
   breaches = storms.filter(storm => pledge.is_broken_by(storm))
   if birth.verdict != "" {
@@ -148,8 +161,7 @@ fn audit_promise(annals: Annals, weather: Weather, birth: Entry, reports: [Entry
     expect not storms.is_empty() and breaches.is_empty()
   }
 
-  // A breach in a falling hoard goes unseen.
-  seen = breaches.first_where(storm => storm.occasion != :shelf_fell)
+  seen = first_seen_breach(annals, weather, birth.notice)
   if not annals.may_be_abridged() { expect reports.is_empty() == (seen is none) }
   expect reports.size <= 1
   for report in reports {

@@ -1,7 +1,8 @@
 // What each life says of its bird's works.
 import /src/register { EggId, Sex }
 import /src/words
-import ./reader { Annals, Life, Valley, says }
+import ./breeds { first_seen_breach }
+import ./reader { Annals, Entry, Life, Valley, says }
 
 test "every bird's works are told as the record has them" (seed: Int) { audit(Valley.new(seed)) }
 
@@ -13,14 +14,34 @@ test "so are the unusual ones" {
     (3, "She has laid one egg of cloudburst: one still waiting."),
     (3, "She laid no eggs."),
     (3, "He has fathered no eggs."),
+    (
+      195,
+      "Her breed is the Covenant Bantam, and she founded it. Her egg broke its promise in 122.",
+    ),
   )
 
   audit(Valley.saying(seed, phrase))
 }
 
+test "a promise that's broken only in a falling hoard is held against no hen" {
+  audit(Valley.new(each(10, 60, 77, 97)))
+}
+
+test "a broken promise counts though the chronicle had no room for it" {
+  valley = Valley.new(12270, "A B C D E F".words().map(letter => "{letter} ".repeat(6)))
+  expect valley.lives.count(life => life.works.contains("broke its promise"))
+    > valley.annals.entries().count(entry => entry.kind() == :disproof)
+  audit(valley)
+}
+
 fn audit(valley: Valley) {
   fates = fates_of_eggs(valley.annals)
-  for life in valley.lives { expect life.works == eggs_of(valley.annals, life, fates) }
+  births = valley.annals.entries().filter(entry => entry.kind() == :birth)
+  for life in valley.lives {
+    sentences = [eggs_of(valley.annals, life, fates)] + breed_of(valley.annals, life, births)
+    expect life.works == sentences.join(" ")
+  }
+
   for sex in Sex.all { audit_sums(valley, sex) }
 }
 
@@ -76,6 +97,32 @@ fn eggs_of(annals: Annals, life: Life, fates: [Str]) -> Text {
   })
 
   "{opening} {words.counted(own.size, "egg")}{kind}: {words.listed(parts)}."
+}
+
+// The title and the promise are read from the printed notice.
+fn breed_of(annals: Annals, life: Life, births: [Entry]) -> List<Text> {
+  book = annals.history.book
+  bird = book.birds[life.id]
+  weather = bird.traits.weather()
+  if bird.sex == :cock { return [] }
+  birth = births.first_where(entry => entry.notice.contains("Lays {weather.noun}.")) else return []
+
+  title = in_title_case(birth.notice.cut_text(" Lays ").0.trim_prefix("THE "))
+  founding = if bird.born == birth.year { ", and she founded it" } else { "" }
+  var sentences: List<Text> = ["Her breed is the {title}{founding}."]
+  if first_seen_breach(annals, weather, birth.notice) is some(storm)
+      and annals.layer(storm) == life.name {
+    sentences.push("Her egg broke its promise in {storm.year}.")
+  }
+
+  sentences
+}
+
+fn in_title_case(capitals: Str) -> Text {
+  capitals.lower_ascii()
+    .words()
+    .map(word => word.split('-').map(part => words.capitalized(part)).join("-"))
+    .join(" ")
 }
 
 // The printed lives of the hens add up to the printed reckoning, and so do those of the cocks.

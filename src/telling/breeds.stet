@@ -8,9 +8,28 @@ import ./passage { Passage }
 import ./story { Story, neighbours }
 import ./voice { Voice }
 
+pub data Breed {
+  weather: Weather,
+  first_hen: BirdId,
+  title: Text,
+  disproved_by: Storm?,
+  passages: List<Passage>,
+}
+
+// Each new breed, with the title that it has in the chronicle. The titles are the voice's choice,
+// so this relies on the breeds being the first thing that the chronicle's voice tells.
+pub fn all(story: Story, seed: Int) -> List<Breed> {
+  var voice = Voice.new(seed)
+  announce(story, seed, edit voice)
+}
+
 pub fn passages(story: Story, seed: Int, edit voice: Voice) -> List<Passage> {
+  announce(story, seed, edit voice).flat_map(breed => breed.passages)
+}
+
+fn announce(story: Story, seed: Int, edit voice: Voice) -> List<Breed> {
   book = story.history.book
-  var rng = random.stream(seed, 3), seen = Set<Weather>(), told = List<Passage>()
+  var rng = random.stream(seed, 3), seen = Set<Weather>(), breeds = List<Breed>()
   var promised = List<Promise>()
   for id: BirdId, hen in book.birds {
     weather = hen.traits.weather()
@@ -22,7 +41,9 @@ pub fn passages(story: Story, seed: Int, edit voice: Voice) -> List<Passage> {
     promised.push(promise)
     title = voice.phrase("{weather.name} title", entry.titles)
     var after: List<Block> = [notice(weather, title, entry, promise, edit voice)]
-    if disproof(book, weather, promise) is some(storm) {
+    var told = List<Passage>()
+    disproved_by = disproof(book, weather, promise)
+    if disproved_by is some(storm) {
       told.push(Passage {
         year: storm.year,
         importance: :great,
@@ -38,9 +59,11 @@ pub fn passages(story: Story, seed: Int, edit voice: Voice) -> List<Passage> {
       text: birth(story, id, edit voice),
       after,
     })
+
+    breeds.push(Breed { weather, first_hen: id, title, disproved_by, passages: told })
   }
 
-  told
+  breeds
 }
 
 // The seedsman has a gift for denying the very fault that a breed turns out to have. But he varies

@@ -3,15 +3,16 @@ import /src/page { Block }
 import /src/register { BirdId, Sex }
 import /src/weather { Strain }
 import /src/words
+import ./breeds { Breed }
 import ./clutch { Lot }
 import ./pedigree
 import ./story { Story }
 
-pub fn tell(story: Story, id: BirdId) -> List<Block> {
+pub fn tell(story: Story, new_breeds: [Breed], id: BirdId) -> List<Block> {
   [
     :heading(["THE LIFE OF", story.bird(id)]),
     :paragraph(birth(story, id)),
-    :paragraph(eggs(story, id)),
+    :paragraph("{eggs(story, id)} {breeding(story, new_breeds, id)}"),
   ]
 }
 
@@ -47,6 +48,18 @@ fn eggs(story: Story, id: BirdId) -> Text {
 
   opening = "{words.capitalized(bird.sex.they)} {tense}{deed} {words.counted(total, "egg")}"
   if total == 0 { "{opening}." } else { "{opening}{kind}: {words.listed(fates)}." }
+}
+
+fn breeding(story: Story, new_breeds: [Breed], id: BirdId) -> Text {
+  book = story.history.book
+  breed = new_breeds.first_where(one => book.birds[id].lays(one.weather)) else return ""
+  founding = if breed.first_hen == id { ", and she founded it" } else { "" }
+  var text = "Her breed is the {breed.title}{founding}."
+  if breed.disproved_by is some(storm) and book.eggs[storm.egg].dam == id {
+    text.add(" Her egg broke its promise in {storm.year}.")
+  }
+
+  text
 }
 
 fn dated(story: Story, year: Int) -> Text { "{year}, under {story.keeper_in(year).name}" }
