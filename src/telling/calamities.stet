@@ -3,6 +3,7 @@ import /src/flock { Need }
 import /src/harvest { Blight, Exposure }
 import /src/history
 import /src/register { BirdId, Storm }
+import ./blame
 import ./passage { Passage }
 import ./story { Story, neighbours, tally }
 import ./voice { Voice }
@@ -114,7 +115,7 @@ fn cause(story: Story, year: Int, blight: Blight, edit voice: Voice) -> Text {
     :drought => shortage(story, year, :water, edit voice)
     :gloom => shortage(story, year, :warmth, edit voice)
     :flood => "the fields were given {tally(felt.filter(storm => storm.weather.water > 0))}."
-    :flattening => if felt.first_where(storm => storm.habit == :violent) is some(storm) {
+    :flattening => if blame.culprit(story.history, year) is some(storm) {
       mother = layer(story, storm)
       "an egg of {storm.weather.noun} proved to have the temper of its mother, {mother}."
     } else {
@@ -126,9 +127,8 @@ fn cause(story: Story, year: Int, blight: Blight, edit voice: Voice) -> Text {
 // Why the fields didn't get what they needed.
 fn shortage(story: Story, year: Int, need: Need, edit voice: Voice) -> Text {
   book = story.history.book
-  useful = book.storms_in(year).filter(storm => need.met_by(storm.weather) > 0)
-  for storm in useful {
-    failing = lapse(storm, edit voice) else continue
+  if blame.culprit(story.history, year) is some(storm) {
+    failing = lapse(storm, edit voice) else panic("a shortage is blamed on a storm that missed")
     stakes = if would_have_fed(story, storm) { ", on which all depended," } else { "" }
     return "the {storm.weather.noun} of {layer(story, storm)}{stakes} {failing}."
   }
@@ -153,6 +153,7 @@ fn shortage(story: Story, year: Int, need: Need, edit voice: Voice) -> Text {
     }
   }
 
+  useful = book.storms_in(year).filter(storm => need.met_by(storm.weather) > 0)
   wanted = if need == :water { "wet" } else { "warm" }
   if useful.is_empty() { return "nothing was cracked to {wanted} the fields." }
   "the fields had only {tally(useful)} to {wanted} them."
