@@ -1,5 +1,6 @@
 // Puts together the lives of the birds that were asked for.
 import ./page
+import ./telling/blame
 import ./telling/breeds
 import ./telling/life
 import ./telling/story { Story }
@@ -13,5 +14,6 @@ pub fn write(seed: Int, hen_names: [Text], wanted: [Text]) -> Text uses nothing 
 
   birds = wanted.filter_map(name => story.names.find_bird(name))
   new_breeds = breeds.all(story, seed)
-  page.render(birds.flat_map(bird => life.tell(story, new_breeds, bird)))
+  culprits = blame.culprits(story.history)
+  page.render(birds.flat_map(bird => life.tell(story, new_breeds, culprits, bird)))
 }

@@ -1,5 +1,6 @@
 // What each life says of its bird's works.
 import /src/register { EggId, Sex }
+import /src/weather { Weather }
 import /src/words
 import ./breeds { first_seen_breach }
 import ./reader { Annals, Entry, Life, Valley, says }
@@ -14,6 +15,8 @@ test "so are the unusual ones" {
     (3, "She has laid one egg of cloudburst: one still waiting."),
     (3, "She laid no eggs."),
     (3, "He has fathered no eggs."),
+    (1, "She is blamed for the famine of 166. She brought down Wystan."),
+    (195, "the famines of 122, 130 and 153. She brought down Griselda and Bertha."),
     (
       195,
       "Her breed is the Covenant Bantam, and she founded it. Her egg broke its promise in 122.",
@@ -34,15 +37,39 @@ test "a broken promise counts though the chronicle had no room for it" {
   audit(valley)
 }
 
+// An egg missed the fields in the first of these famines, and had its mother's temper in the
+// second.
+test "no hen is blamed in a year when the shelf fell" {
+  (seed, year) = each((120, 140), (124, 125))
+  valley = Valley.new(seed)
+  expect valley.annals.is_famine(year)
+  expect not valley.lives.any(life => says(charge_against(life), " {year}"))
+  audit(valley)
+}
+
+// The eggs of two hens missed the fields in the first, and had their tempers in the second.
+test "a famine is blamed on one hen, even if two had a part in it" {
+  (seed, year) = each((124, 212), (125, 204))
+  valley = Valley.new(seed)
+  expect valley.lives.count(life => says(charge_against(life), " {year}")) == 1
+  audit(valley)
+}
+
 fn audit(valley: Valley) {
   fates = fates_of_eggs(valley.annals)
   births = valley.annals.entries().filter(entry => entry.kind() == :birth)
+  blamed = blamed_hens(valley.annals)
   for life in valley.lives {
-    sentences = [eggs_of(valley.annals, life, fates)] + breed_of(valley.annals, life, births)
+    sentences = [eggs_of(valley.annals, life, fates)]
+      + breed_of(valley.annals, life, births)
+      + guilt_of(valley.annals, life, blamed)
     expect life.works == sentences.join(" ")
   }
 
   for sex in Sex.all { audit_sums(valley, sex) }
+  for entry in valley.annals.entries().filter(entry => entry.kind() is :famine | :fallen_hoard) {
+    audit_account(valley, entry)
+  }
 }
 
 const fates_in_order: List<Text> = [
@@ -123,6 +150,59 @@ fn in_title_case(capitals: Str) -> Text {
     .words()
     .map(word => word.split('-').map(part => words.capitalized(part)).join("-"))
     .join(" ")
+}
+
+// The name of the hen who's to blame, by the year of the famine.
+fn blamed_hens(annals: Annals) -> Map<Int, Text> {
+  var blamed = Map<Int, Text>()
+  storms = annals.history.book.storms
+  falls = Set.of(storms.filter(storm => storm.occasion == :shelf_fell).map(storm => storm.year))
+  for storm in storms {
+    if not annals.is_famine(storm.year) or falls.has(storm.year) { continue }
+    has_missed = storm.habit is :tardy | :wandering | :intrusive
+    blight = annals.history.outcomes[storm.year - 1].harvest.blight
+    if (blight == :drought and has_missed and storm.weather.water > 0)
+        or (blight == :gloom and has_missed and storm.weather.warmth > 0)
+        or (blight == :flattening and storm.habit == :violent) {
+      if not blamed.has(storm.year) { blamed[storm.year] = annals.layer(storm) }
+    }
+  }
+
+  blamed
+}
+
+fn guilt_of(annals: Annals, life: Life, blamed: Map<Int, Text>) -> List<Text> {
+  years = blamed.keys().filter(year => blamed[year] == life.name).sorted()
+  var sentences: List<Text> = match years {
+    [] => []
+    [year] => ["She is blamed for the famine of {year}."]
+    else => ["She is blamed for the famines of {words.listed(years.map(year => "{year}"))}."]
+  }
+
+  // Every overthrow is printed, so the Keepers are read from the chronicle.
+  fallen = years.filter_map(year => {
+    rest = try annals.text.cut_text("In the famine of {year} ").1
+    some("{rest.cut_text(" was overthrown").0}")
+  })
+
+  if not fallen.is_empty() { sentences.push("She brought down {words.listed(fallen)}.") }
+  sentences
+}
+
+// Where the chronicle tells of a calamity, the hen that it names is the one whose life has it.
+fn audit_account(valley: Valley, entry: Entry) {
+  opening = Weather.all.filter_map(one => entry.text.strip_prefix("the {one.noun} of ")).first()
+  for life in valley.lives {
+    is_named = says(entry.text, "its mother, {life.name}.")
+      or (opening is some(rest)
+        and says("of {rest}", "of {life.name}")
+        and rest.starts_with(life.name))
+    expect says(charge_against(life), " {entry.year}") == is_named
+  }
+}
+
+fn charge_against(life: Life) -> Str {
+  (life.works.cut_text("She is blamed for ").1 else "").cut('.').0
 }
 
 // The printed lives of the hens add up to the printed reckoning, and so do those of the cocks.

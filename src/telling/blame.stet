@@ -3,6 +3,11 @@ import /src/harvest
 import /src/history { History }
 import /src/register { Storm }
 
+// One for each famine that's blamed on a hen, in order of year.
+pub fn culprits(history: History) -> List<Storm> {
+  List.filled_by(history.outcomes.size, at => culprit(history, at + 1)).filter_map(found => found)
+}
+
 // The storm whose hen is named in the account of this year's famine: the first that had what the
 // fields lacked and missed them, or the first that had her temper.
 pub fn culprit(history: History, year: Int) -> Storm? {

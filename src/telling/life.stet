@@ -1,6 +1,6 @@
 // The life of one bird.
 import /src/page { Block }
-import /src/register { BirdId, Sex }
+import /src/register { BirdId, Sex, Storm }
 import /src/weather { Strain }
 import /src/words
 import ./breeds { Breed }
@@ -8,11 +8,11 @@ import ./clutch { Lot }
 import ./pedigree
 import ./story { Story }
 
-pub fn tell(story: Story, new_breeds: [Breed], id: BirdId) -> List<Block> {
+pub fn tell(story: Story, new_breeds: [Breed], culprits: [Storm], id: BirdId) -> List<Block> {
   [
     :heading(["THE LIFE OF", story.bird(id)]),
     :paragraph(birth(story, id)),
-    :paragraph("{eggs(story, id)} {breeding(story, new_breeds, id)}"),
+    :paragraph("{eggs(story, id)} {breeding(story, new_breeds, id)} {guilt(story, culprits, id)}"),
   ]
 }
 
@@ -59,6 +59,20 @@ fn breeding(story: Story, new_breeds: [Breed], id: BirdId) -> Text {
     text.add(" Her egg broke its promise in {storm.year}.")
   }
 
+  text
+}
+
+fn guilt(story: Story, culprits: [Storm], id: BirdId) -> Text {
+  hers = culprits.filter(storm => story.history.book.eggs[storm.egg].dam == id)
+  years = hers.map(storm => storm.year)
+  if years.is_empty() { return "" }
+
+  famines = if years.size == 1 { "famine" } else { "famines" }
+  var text = "She is blamed for the {famines} of {words.listed(years.map(year => "{year}"))}."
+  fallen = story.history.reigns
+    .filter(reign => reign.ending == :overthrown and years.has(reign.last))
+    .map(reign => story.keeper_in(reign.last).name)
+  if not fallen.is_empty() { text.add(" She brought down {words.listed(fallen)}.") }
   text
 }
 
