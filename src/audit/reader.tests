@@ -85,7 +85,7 @@ pub fn Annals.storms_in(self, year: Int) -> List<Storm> {
 pub fn Annals.is_famine(self, year: Int) -> Bool { @history.outcomes[year - 1].is_famine }
 
 // Each paragraph is on one line.
-pub data Life { id: BirdId, name: Text, birth: Text, works: Text }
+pub data Life { id: BirdId, name: Text, birth: Text, works: Text, posterity: Text }
 
 // A chronicle, with the life of every bird in the order of the register.
 pub data Valley { annals: Annals, lives: List<Life> }
@@ -95,10 +95,10 @@ pub fn Valley.new(seed: Int, hens: [Text] = []) -> Valley {
   names = List.filled_by(annals.history.book.birds.size, at => "{annals.bird(BirdId(at))}")
   var lives = List<Life>()
   for at, section in biography.write(seed, hens, names).split_text("\n\n\n") {
-    [heading, birth, works] = section.split_text("\n\n").map(block => flattened(block))
+    [heading, birth, works, posterity] = section.split_text("\n\n").map(block => flattened(block))
       else panic("the wrong number of paragraphs: {section}")
     expect heading == "THE LIFE OF {names[at]}"
-    lives.push(Life { id: BirdId(at), name: names[at], birth, works })
+    lives.push(Life { id: BirdId(at), name: names[at], birth, works, posterity })
   }
 
   expect lives.size == names.size
@@ -108,7 +108,7 @@ pub fn Valley.new(seed: Int, hens: [Text] = []) -> Valley {
 // Like `Annals.saying`, for a rare sentence in any bird's life.
 pub fn Valley.saying(seed: Int, phrase: Str) -> Valley {
   valley = Valley.new(seed)
-  expect valley.lives.any(life => says(life.works, phrase))
+  expect valley.lives.any(life => says("{life.works} {life.posterity}", phrase))
   valley
 }
 

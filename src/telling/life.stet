@@ -1,6 +1,6 @@
 // The life of one bird.
 import /src/page { Block }
-import /src/register { BirdId, Sex, Storm }
+import /src/register { Bird, BirdId, Sex, Storm }
 import /src/weather { Strain }
 import /src/words
 import ./breeds { Breed }
@@ -13,6 +13,7 @@ pub fn tell(story: Story, new_breeds: [Breed], culprits: [Storm], id: BirdId) ->
     :heading(["THE LIFE OF", story.bird(id)]),
     :paragraph(birth(story, id)),
     :paragraph("{eggs(story, id)} {breeding(story, new_breeds, id)} {guilt(story, culprits, id)}"),
+    :paragraph("{death(story, id)} {posterity(story, id)} {verdict(story.history.book.birds[id])}"),
   ]
 }
 
@@ -74,6 +75,45 @@ fn guilt(story: Story, culprits: [Storm], id: BirdId) -> Text {
     .map(reign => story.keeper_in(reign.last).name)
   if not fallen.is_empty() { text.add(" She brought down {words.listed(fallen)}.") }
   text
+}
+
+fn death(story: Story, id: BirdId) -> Text {
+  they = words.capitalized(story.history.book.birds[id].sex.they)
+  year = story.history.deaths.get(id) else return "{they} is living still."
+  "{they} died in {dated(story, year)}."
+}
+
+fn posterity(story: Story, id: BirdId) -> Text {
+  book = story.history.book
+  chicks = pedigree.chicks(book, id).map(chick => {
+    year = book.birds[chick].born
+    is_posthumous = story.history.deaths.get(id) is some(died) and year > died
+    "{story.bird(chick)} {if is_posthumous { "posthumously " } else { "" }}in {year}"
+  })
+
+  if chicks.is_empty() { return "" }
+
+  sex = book.birds[id].sex
+  heirs = pedigree.heirs(story.history, id).map(heir => "{story.bird(heir)}")
+  legacy = if heirs.is_empty() {
+    "No living bird traces a strain to {sex.them}."
+  } else {
+    "{words.capitalized(sex.their)} strain lives on in {words.listed(heirs)}."
+  }
+
+  "From {sex.them} came {words.listed(chicks)}. {legacy}"
+}
+
+fn verdict(bird: Bird) -> Str {
+  if bird.traits.is_speckled() {
+    "I note the speckles, and say no more."
+  } else if bird.sex == :cock {
+    "He took the credit."
+  } else if bird.lays(:drizzle) {
+    "I have her portrait."
+  } else {
+    "One could have wished for drizzle."
+  }
 }
 
 fn dated(story: Story, year: Int) -> Text { "{year}, under {story.keeper_in(year).name}" }

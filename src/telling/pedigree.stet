@@ -1,4 +1,5 @@
-// Traces a strain up the family tree.
+// Follows the family tree, up to the founders and down to the living.
+import /src/history { History }
 import /src/register { BirdId, Register }
 import /src/weather { Strain }
 
@@ -23,6 +24,35 @@ pub fn descent(book: Register, bird: BirdId, strain: Strain) -> List<BirdId> {
   }
 
   [bird] + descent(book, giver, strain)
+}
+
+// A bird's chicks, in order of hatching.
+pub fn chicks(book: Register, parent: BirdId) -> List<BirdId> {
+  var found = List<BirdId>()
+  for id: BirdId, bird in book.birds {
+    egg = book.eggs[bird.egg else continue]
+    if egg.dam == parent or egg.sire == parent { found.push(id) }
+  }
+
+  found
+}
+
+// The living birds who trace a strain to or through this one, in order of hatching.
+pub fn heirs(history: History, ancestor: BirdId) -> List<BirdId> {
+  var found = List<BirdId>()
+  for id: BirdId, _ in history.book.birds {
+    if not history.deaths.has(id) and traces_to(history.book, id, ancestor) { found.push(id) }
+  }
+
+  found
+}
+
+// A bird's own strains are each followed through the parent who gave it, even if they're the same.
+fn traces_to(book: Register, id: BirdId, ancestor: BirdId) -> Bool {
+  bird = book.birds[id]
+  egg = book.eggs[bird.egg else return false]
+  descent(book, egg.dam, bird.traits.from_dam).has(ancestor)
+    or descent(book, egg.sire, bird.traits.from_sire).has(ancestor)
 }
 
 // A parent who carries a strain may have handed down its other one instead.

@@ -1,5 +1,3 @@
-import /src/history { History }
-
 test "every strain of every bird is traced to a founder who was purebred in it" (seed: Int) {
   book = History.new(seed).book
   for id: BirdId, bird in book.birds {
