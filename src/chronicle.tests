@@ -123,3 +123,9 @@ test "the reckoning accounts for every egg" (seed: Int) {
   expect text.contains("there were laid {words.number(eggs.size)} eggs")
   expect text.contains("of which {cracked} were cracked and {hatched} hatched, leaving {waiting}")
 }
+
+const mildreds_annals: [u8] = embed "golden/18-mildred.txt"
+
+test "a chronicle is word for word what its owner was shown" {
+  expect write(18, ["Mildred"]) == mildreds_annals.utf8_lossy()
+}

@@ -30,3 +30,16 @@ status=0
 [ "$status" -eq 2 ]
 [ ! -s annals ]
 grep -q 'too long' error
+
+# So is a huge name that no bird has, and nothing is saved.
+status=0
+"$PROGRAM" 1 --life "$huge" --out lives 2> error || status=$?
+[ "$status" -eq 2 ]
+[ ! -e lives ]
+grep -q 'no bird' error
+
+# Any number of lives can be asked for, with the longest names.
+set --
+for _ in $(seq 1000); do set -- "$@" --life "A$longest" --life "f$longest ii"; done
+"$PROGRAM" 1 "a$longest" "b$longest" "c$longest" "d$longest" "e$longest" "f$longest" "$@" --out lives
+[ "$(grep -c 'THE LIFE OF' lives)" -eq 2000 ]
