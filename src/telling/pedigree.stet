@@ -14,6 +14,13 @@ pub fn descent(book: Register, bird: BirdId, strain: Strain) -> List<BirdId> {
 
   claim every at in 1..result.size { gave(book, strain, result[at], child: result[at - 1]) }
 
+  // If both parents gave it, the line follows the one who was registered first.
+  claim every at in 1..result.size {
+    every other: BirdId {
+      if gave(book, strain, other, child: result[at - 1]) { Int(result[at]) <= Int(other) }
+    }
+  }
+
   egg = book.eggs[book.birds[bird].egg else return [bird]]
   giver = match (egg.chick.traits.from_dam == strain, egg.chick.traits.from_sire == strain) {
     // If both gave it, follow the elder. The register has the birds in order of hatching, and the
@@ -28,6 +35,9 @@ pub fn descent(book: Register, bird: BirdId, strain: Strain) -> List<BirdId> {
 
 // A bird's chicks, in order of hatching.
 pub fn chicks(book: Register, parent: BirdId) -> List<BirdId> {
+  claim every id: BirdId { result.has(id) == is_chick(book, id, parent) }
+  claim every at in 1..result.size { Int(result[at - 1]) < Int(result[at]) }
+
   var found = List<BirdId>()
   for id: BirdId, bird in book.birds {
     egg = book.eggs[bird.egg else continue]
@@ -62,4 +72,11 @@ spec fn gave(book: Register, strain: Strain, parent: BirdId, child: BirdId) -> B
   egg = book.eggs.get(Int(id)) else return false
   (egg.dam == parent and bird.traits.from_dam == strain)
     or (egg.sire == parent and bird.traits.from_sire == strain)
+}
+
+spec fn is_chick(book: Register, child: BirdId, parent: BirdId) -> Bool {
+  bird = book.birds.get(Int(child)) else return false
+  id = bird.egg else return false
+  egg = book.eggs.get(Int(id)) else return false
+  egg.dam == parent or egg.sire == parent
 }
