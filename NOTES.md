@@ -1,7 +1,9 @@
 # Notes
 
 ## Open questions
-None.
+- What should happen if `--child` has a name that's also given to a first hen, as in
+  `1 Mabel --child Mabel`? The ticket calls the child Mabel, but rule 9 forbids it. For now the hen
+  keeps the name and the child takes a stand-in, as she always has. It could be refused instead.
 
 ## Rules that must always hold
 1. Every storm comes from an egg that a hen laid, and is the weather that she lays.
@@ -9,7 +11,7 @@ None.
 3. A chick's traits come from its own mother and father.
 4. Harvests follow from the weather released, famines from harvests, and overthrows from famines.
 5. Each new breed gets one boxed notice, and only a real storm disproves it.
-6. The same seed gives the same history, whatever the hens are called.
+6. The same seed gives the same history, whatever the hens and the child are called.
 7. The chronicle covers three centuries, and is short enough to read aloud: at most 2,000 words, with
    any names that are accepted. Should its uncut parts alone ever pass that, they're told whole.
 8. Every date, name, number, kinship and cause in the chronicle agrees with the record.
@@ -19,6 +21,7 @@ None.
     add up to the reckoning.
 12. A life agrees with the record, the chronicle and every other life, in each name, date, pedigree
     and blame.
+13. The child has the same name wherever the chronicle names her.
 
 ## Other rules
 - The program makes only text, and no pictures or sound.
@@ -61,7 +64,11 @@ None.
   numeral (Roman or in figures), takes a stand-in throughout, and nobody else is renamed. The first
   stand-ins are Cecily, Hugh, Nan and Arkle. If a hen or an earlier person has one, the next is used.
   A hen called "Mildred Snell" or "Mildred the Tender" displaces a Keeper who's known as that.
-- A given name can't be blank, hold control characters, or match another apart from case.
+- If the seed would give a bird the name from `--child`, ignoring case and any numeral, every bird of
+  that name takes one stand-in and keeps its regnal number. Lives use the stand-in too, and `--life`
+  finds the bird by it. No bird is renamed in a valley where no egg is spent on a child.
+- The child may share the name from `--child` with a Keeper or a house, and neither is renamed.
+- A given name can't be blank or hold control characters. No two hens' can match apart from case.
 - `--out` replaces a file that's already there.
 
 ## Rules of a life
