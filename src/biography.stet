@@ -7,8 +7,9 @@ import ./telling/story { Story }
 
 pub data UnknownBirds { names: List<Text> }
 
-pub fn write(seed: Int, hen_names: [Text], wanted: [Text]) -> Text uses nothing {
-  story = Story.new(seed, hen_names)
+pub fn write(seed: Int, hen_names: [Text], wanted: [Text], child_name: Str? = none) -> Text
+    uses nothing {
+  story = Story.new(seed, hen_names, child_name)
   unknown = wanted.filter(name => story.names.find_bird(name) is none)
   if not unknown.is_empty() { fail UnknownBirds { names: unknown } }
 

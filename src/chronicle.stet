@@ -14,8 +14,13 @@ import ./telling/voice { Voice }
 // About thirteen minutes, read aloud.
 const word_budget = 2000
 
-pub fn write(seed: Int, hen_names: [Text], budget: Int = word_budget) -> Text uses nothing {
-  story = Story.new(seed, hen_names)
+pub fn write(
+  seed: Int,
+  hen_names: [Text],
+  budget: Int = word_budget,
+  child_name: Str? = none,
+) -> Text uses nothing {
+  story = Story.new(seed, hen_names, child_name)
   var voice = Voice.new(seed)
 
   // Breeds come first, so that they have the titles that `breeds.all` gives them in a life.

@@ -1,6 +1,7 @@
 // These tests read the finished text, and check it against the history.
 import ./audit/reader { Annals, flattened }
 import ./history { History }
+import ./names { FlawedName }
 import ./weather { Weather }
 import ./words
 
@@ -39,7 +40,7 @@ type NameLength = Int where 1 <= it <= 8  // In words.
 test "names of any length are refused, or leave it short enough" (seed: Int, length: NameLength) {
   hens = "A B C D E F".words().map(letter => "{letter} ".repeat(length))
   if length > 6 {
-    expect write(seed, hens) fails :too_long
+    expect write(seed, hens) fails FlawedName { bearer: :hen, flaw: :too_long }
   } else {
     expect flattened(write(seed, hens)).words().count() <= 2000
   }
@@ -128,4 +129,17 @@ const mildreds_annals: [u8] = embed "golden/18-mildred.txt"
 
 test "a chronicle is word for word what its owner was shown" {
   expect write(18, ["Mildred"]) == mildreds_annals.utf8_lossy()
+}
+
+test "the child's name replaces the seed's wherever she's named, and changes nothing else" (
+  seed: Int,
+) {
+  plain = flattened(write(seed, []))
+  named = flattened(write(seed, [], child_name: "Amelia"))
+  if plain.cut_text(", aged six,") is (before, some(_)) {
+    own = before.cut_last(' ').1 else panic("the child has no name")
+    expect named == plain.replace(" {own},", " Amelia,")
+  } else {
+    expect named == plain
+  }
 }

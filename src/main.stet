@@ -1,28 +1,34 @@
-// annals SEED [HEN...] [--life NAME]... [--out FILE]
+// annals SEED [HEN...] [--child NAME] [--life NAME]... [--out FILE]
 import cli
 import io
 import system
 import ./biography { UnknownBirds }
 import ./chronicle
-import ./names { BadNames }
+import ./names { BadNames, FlawedName }
 
 // Writes three centuries of a valley whose weather comes from eggs.
 data Options {
   seed: Int,          // a whole number of up to 18 digits, which decides the history
   hens: List<Text>,   // names for the hens who lay drizzle, sunshine, gale, thunder, fog and snow
+  child: Text?,       // a name for the child who gets the last snow
   lives: List<Text>,  // tell this bird's life instead of the chronicle
   out: cli.File?,     // save the text here instead of printing it
 }
 
 Options is cli.Cli {
-  seed as "SEED", hens as "HEN", lives as "--life NAME", out as "-o --out FILE"
+  seed as "SEED",
+  hens as "HEN",
+  child as "--child NAME",
+  lives as "--life NAME",
+  out as "-o --out FILE"
 }
 
 fn main() -> u8 {
   options = cli.read<Options>("annals") catch e { return cli.report(e) }
-  text = write(options.seed, options.hens, options.lives) catch e {
+  text = write(options.seed, options.hens, options.child, options.lives) catch e {
     match e {
       BadNames(problem) => Log.line("annals: {problem.message}")
+      FlawedName(name) => Log.line("annals: {name.bearer.noun}'s name {name.flaw.complaint}")
       UnknownBirds(unknown) => for name in unknown.names {
         Log.line(system.unquoted_line("annals: no bird is called \"{name}\""))
       }
@@ -38,6 +44,10 @@ fn main() -> u8 {
   0
 }
 
-fn write(seed: Int, hens: [Text], lives: [Text]) -> Text {
-  if lives.is_empty() { chronicle.write(seed, hens) } else { biography.write(seed, hens, lives) }
+fn write(seed: Int, hens: [Text], child: Str?, lives: [Text]) -> Text {
+  if lives.is_empty() {
+    chronicle.write(seed, hens, child_name: child)
+  } else {
+    biography.write(seed, hens, lives, child)
+  }
 }

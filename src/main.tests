@@ -78,3 +78,79 @@ test "the first hens' names are checked for a life too" with scenarios {
     expect run_command("1 Dot dot --life Dot") == run_command("1 Dot dot")
   })
 }
+
+test "names the child when the snow is lost and when it returns, and wraps the lines"
+    with scenarios {
+  (arguments, loss, recovery) = each(
+    (
+      "590 --child Amelia",
+      "\nanother. The Keeper's niece Amelia, aged six, had been saving a carrot\n",
+      "\nsnow; it had been in the family all along. Amelia, who was eighty-seven,\n",
+    ),
+    (
+      "387 Mabel Dot --child '  Zoë   de Vere '",
+      "\nlay another. A goose-girl named Zoë de Vere, aged six, had been left a\nsledge,",
+      "\nIt lay longest on the grave of Zoë de Vere, who had been the child. My\nremarks",
+    ),
+  )
+
+  with_tool(() => {
+    printed = run_command(arguments)
+    expect printed.exit_code == 0 and printed.stderr == ""
+    expect printed.stdout.contains(loss) and printed.stdout.contains(recovery)
+    expect run_command("{arguments} --out annals.txt") == CommandResult {}
+    expect read_file("annals.txt") == printed.stdout
+  })
+}
+
+test "only the last name for the child counts" with scenarios {
+  first = each("Amelia", "' '")
+  last = "'Her Most Serene Highness Wilhelmina Featherstonehaugh-Smythe'"
+  with_tool(() => {
+    printed = run_command("449 --child {first} --child {last}")
+    expect printed == run_command("449 --child {last}")
+    expect printed.stdout.contains(
+      "daughter Her Most Serene Highness Wilhelmina\nFeatherstonehaugh-Smythe, aged six,"
+    )
+  })
+}
+
+test "a later child stays unnamed" with scenarios {
+  with_tool(() => {
+    text = run_command("0 --child Amelia").stdout.words().list().join(" ")
+    expect text.contains("was spent to please a child.") and text.count("Amelia") == 2
+  })
+}
+
+test "the child isn't named in a life, or invented in a valley that has none" with scenarios {
+  arguments =
+    each("501", "1 Mabel Dot Gusty Boudicca Mildew Blanche --life Blanche", "47 --life 'Sybil III'")
+
+  with_tool(() => {
+    expect run_command("{arguments} --child Amelia")
+      == CommandResult { stdout: run_command(arguments).stdout }
+  })
+}
+
+test "refuses a bad name for the child, even if it wouldn't be printed" with scenarios {
+  arguments = each("590", "501", "1 Mabel --life Mabel", "590 --out old.txt", "590 --out new.txt")
+  too_long = "is too long: give at most six words and 60 characters"
+  (name, complaint) = each(
+    ("", "can't be blank"),
+    ("   ", "can't be blank"),
+    ("Amelia\t", "can't have control characters in it"),
+    ("The Very Small Girl Of The Mill", too_long),
+    ("Her Most Serene Highness Wilhelmina Featherstonehaugh-Smythes", too_long),
+  )
+
+  with_tool(() => {
+    write_file("old.txt", "kept")
+    expect run_command("{arguments} --child '{name}'")
+      == CommandResult { exit_code: 2, stderr: "annals: the child's name {complaint}\n" }
+    expect read_file("old.txt") == "kept" and read_file("new.txt") is none
+  })
+}
+
+test "the help shows how to name the child" with scenarios {
+  with_tool(() => { expect run_command("--help").stdout.contains("--child NAME") })
+}

@@ -32,10 +32,11 @@ const surnames =
   "Thrupp Mudge Oakum Pellow Grice Quill Tarn Wimble Snell Furze Dimmock Clegg Yarrow"
 
 // These stand in for a person's name that a hen has, and are taken in order. A given name rules out
-// only one name of each kind, so six of each are enough.
+// only one name of each kind, so six of each are enough. The child needs a seventh, since the name
+// that's chosen for her may be one of these.
 const spare_women = "Cecily Alys Ellen Margery Rohese Sabeth"
 const spare_men = "Hugh Anselm Piers Roger Walter Wulfric"
-const spare_children = "Nan Bess Kit Moll Sukey Tilly"
+const spare_children = "Nan Bess Kit Moll Sukey Tilly Wren"
 const spare_surnames = "Arkle Bunce Crake Dabney Gosse Hackett"
 
 pub data Person { name: Text, is_woman: Bool }
@@ -57,22 +58,34 @@ const max_name_characters = 60
 
 pub table BadNames | message: LogLine {
   too_many         | "the valley begins with six hens, so give at most six names"
-  blank            | "a hen's name can't be blank"
-  unprintable      | "a hen's name can't have control characters in it"
-  too_long         | "a hen's name is too long: give at most six words and 60 characters"
   repeated         | "no two of the first hens can have the same name"
 }
+
+pub table Bearer | noun: LogLine {
+  hen            | "a hen"
+  child          | "the child"
+}
+
+pub table Flaw | complaint: LogLine {
+  blank        | "can't be blank"
+  unprintable  | "can't have control characters in it"
+  too_long     | "is too long: give at most six words and 60 characters"
+}
+
+pub data FlawedName { bearer: Bearer, flaw: Flaw }
 
 pub type Names {
   birds: List<Text>,
   reserved: Reserved,
+  chosen_child: Text?,
   pub readonly keepers: List<Person>,  // One for each reign.
   pub readonly houses: List<Text>,
 }
 
 // `given` names the first hens, in the order of `flock.first_hens`.
-pub fn Names.new(history: History, seed: Int, given: [Text]) -> Names {
+pub fn Names.new(history: History, seed: Int, given: [Text], child: Str? = none) -> Names {
   chosen = checked(given)
+  chosen_child = child.map(name => checked_child(name))
   var rng = random.stream(seed, 1)
   var female = Pool.new(women, edit rng), male = Pool.new(men, edit rng)
   var families = Pool.new(surnames, edit rng)
@@ -91,6 +104,7 @@ pub fn Names.new(history: History, seed: Int, given: [Text]) -> Names {
     keepers: name_keepers(history, keepers, houses, reserved),
     houses,
     reserved,
+    chosen_child,
   }
 }
 
@@ -102,28 +116,37 @@ pub fn Names.find_bird(self, name: Str) -> BirdId? {
   BirdId(try @birds.find_where(bird => unicode.name_key(bird) == key))
 }
 
-// What to call a child whose own name is `own`.
+// What to call the child whom the seed would call `own`.
 pub fn Names.child(self, own: Str) -> Text {
-  first_free(own, spare_children, name => not @reserved.has(name))
+  first_free(@chosen_child else own, spare_children, name => not @reserved.has(name))
 }
 
 fn checked(given: [Text]) -> List<Text> {
   if given.size > flock.first_hens.size { fail BadNames.too_many }
-  if given.any(name => name.char_list().any(c => c.is_unsafe_to_print())) {
-    fail BadNames.unprintable
-  }
+  if find_flaw(given) is some(flaw) { fail FlawedName { bearer: :hen, flaw } }
+
+  tidy = given.map(name => tidied(name))
+  keys = tidy.map(name => unicode.name_key(name))
+  if Set.of(keys).size < keys.size { fail BadNames.repeated }
+  tidy
+}
+
+fn checked_child(given: Str) -> Text {
+  if find_flaw(["{given}"]) is some(flaw) { fail FlawedName { bearer: :child, flaw } }
+  tidied(given)
+}
+
+fn find_flaw(given: [Text]) -> Flaw? {
+  if given.any(name => name.char_list().any(c => c.is_unsafe_to_print())) { return :unprintable }
 
   tidy = given.map(name => tidied(name))
   if tidy.any(
     name => name.words().count() > max_name_words or name.char_count() > max_name_characters
   ) {
-    fail BadNames.too_long
+    return :too_long
   }
 
-  keys = tidy.map(name => unicode.name_key(name))
-  if keys.any(key => key.is_blank()) { fail BadNames.blank }
-  if Set.of(keys).size < keys.size { fail BadNames.repeated }
-  tidy
+  if tidy.any(name => unicode.name_key(name).is_blank()) { :blank } else { none }
 }
 
 fn tidied(name: Str) -> Text { unicode.words(name).join(" ") }

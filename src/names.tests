@@ -131,14 +131,16 @@ test "a name may have six words and 60 code points, however it's spaced or encod
   name = "{gap}{parts.join(gap)}{gap}"
   if word_count <= 6 and length <= 60 {
     expect checked(["Dot", name]) == ["Dot", parts.join(" ")]
+    expect checked_child(name) == parts.join(" ")
   } else {
-    expect checked(["Dot", name]) fails :too_long
+    expect checked(["Dot", name]) fails FlawedName { bearer: :hen, flaw: :too_long }
+    expect checked_child(name) fails FlawedName { bearer: :child, flaw: :too_long }
   }
 }
 
 expect checked(["  Old   Meg "]) == ["Old Meg"]
 expect checked(["a", "b", "c", "d", "e", "f"]).size == 6
 expect checked(["a", "b", "c", "d", "e", "f", "g"]) fails :too_many
-expect checked([" "]) fails :blank
-expect checked(["a\u{1b}[2J"]) fails :unprintable
+expect checked([" "]) fails FlawedName { bearer: :hen, flaw: :blank }
+expect checked(["a\u{1b}[2J"]) fails FlawedName { bearer: :hen, flaw: :unprintable }
 expect checked(["Zoë", "ZOË "]) fails :repeated

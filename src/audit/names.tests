@@ -22,6 +22,18 @@ test "so does a child" {
   expect says(text, "Nan, who was thirty-four,")
 }
 
+test "even if her name was chosen" {
+  (hen, child) = each(("Mabel", "Mabel"), ("Mabel II", "MABEL"), ("Old Meg", " old  meg 2"))
+  text = Annals.new(8, [hen], child).text
+  expect says(text, "{hen} laid drizzle") and says(text, "The miller's daughter Nan, aged six,")
+  expect says(text, "Nan, who was thirty-four,")
+}
+
+test "and even if the hens have six of her stand-ins" {
+  text = Annals.new(8, ["Nan", "Bess", "Kit", "Moll", "Sukey", "Tilly"], "Kit").text
+  expect says(text, "The miller's daughter Wren, aged six,")
+}
+
 test "so do a man and a house" {
   text = Annals.new(3, ["Thrupp", "Osric"]).text
   expect says(text, "Thrupp laid drizzle, Osric sunshine,") and says(text, "HUGH THE DEAF")

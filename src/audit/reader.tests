@@ -42,12 +42,12 @@ pub data Annals {
   reckoning: Text,
 }
 
-pub fn Annals.new(seed: Int, hens: [Text] = []) -> Annals {
+pub fn Annals.new(seed: Int, hens: [Text] = [], child: Str? = none) -> Annals {
   history = History.new(seed)
-  printed = chronicle.write(seed, hens)
+  printed = chronicle.write(seed, hens, child_name: child)
   sections = printed.split_text("\n\n\n")
   Annals {
-    names: Names.new(history, seed, hens),
+    names: Names.new(history, seed, hens, child),
     history,
     text: flattened(printed),
     prologue: flattened(sections[0]),

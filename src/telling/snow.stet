@@ -13,6 +13,8 @@ const childs_lifespan = 96
 pub fn passages(story: Story, edit voice: Voice) -> List<Passage> {
   snows = story.history.book.storms.filter(storm => storm.weather == :snow)
   lost = snows.first_where(storm => storm.occasion == :child) else return []
+
+  // A name is drawn even if the user has chosen one, so that the voice words the rest as before.
   child =
     story.names.child(voice.phrase("child", ["Tib", "Wenna", "Posy", "Linnet", "Emmot", "Annis"]))
   var told: List<Passage> = [

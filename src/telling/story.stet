@@ -10,9 +10,9 @@ pub const neighbours = "Nether Sopping"
 
 pub data Story { history: History, names: Names }
 
-pub fn Story.new(seed: Int, hen_names: [Text]) -> Story {
+pub fn Story.new(seed: Int, hen_names: [Text], child_name: Str? = none) -> Story {
   played = History.new(seed)
-  Story { names: Names.new(played, seed, hen_names), history: played }
+  Story { names: Names.new(played, seed, hen_names, child_name), history: played }
 }
 
 pub fn Story.bird(self, id: BirdId) -> Str { @names.bird(id) }
