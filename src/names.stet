@@ -19,9 +19,10 @@ const cock_names = """
   Alaric Clive Pompey Norman Canute Keith Ethelred
   """
 
-// These stand in for any of the above that the user gives to a first hen. Six of each are enough.
-const spare_hen_names = "Araminta Bathsheba Cordelia Drusilla Euphemia Fenella"
-const spare_cock_names = "Ambrose Barnaby Cedric Dunstan Eustace Fabian"
+// These stand in for any of the above that the user gives to a first hen or the child, and are
+// taken from the end. Seven of each are enough.
+const spare_hen_names = "Georgiana Araminta Bathsheba Cordelia Drusilla Euphemia Fenella"
+const spare_cock_names = "Gervase Ambrose Barnaby Cedric Dunstan Eustace Fabian"
 
 const women =
   "Maud Edith Griselda Avice Joan Mildred Isolde Hawise Ermengarde Bertha Sidony Matilda"
@@ -99,8 +100,17 @@ pub fn Names.new(history: History, seed: Int, given: [Text], child: Str? = none)
 
   reserved = Reserved { keys: Set.of(chosen.map(name => bare_key(name))) }
   houses = name_houses(houses, reserved)
+
+  // Birds give up the child's name only if there's a child, and she hasn't lost it to a first hen.
+  has_child = history.book.storms.any(storm => storm.occasion == :child)
+  kept_for_child = if has_child and chosen_child is some(name) and not reserved.has(name) {
+    chosen_child
+  } else {
+    none
+  }
+
   Names {
-    birds: name_birds(history.book, chosen, edit rng),
+    birds: name_birds(history.book, chosen, kept_for_child, edit rng),
     keepers: name_keepers(history, keepers, houses, reserved),
     houses,
     reserved,
@@ -218,10 +228,16 @@ fn name_keepers(
 //
 // The pools are the same size whatever is given. Otherwise names would come round again at other
 // times, and the regnal numbers would change how much of the history there's room to tell.
-fn name_birds(book: Register, given: [Text], edit rng: random.Rng) -> List<Text> {
+fn name_birds(book: Register, given: [Text], child: Str?, edit rng: random.Rng) -> List<Text> {
   var hens = Pool.new(hen_names, edit rng), cocks = Pool.new(cock_names, edit rng)
   hens.replace(given, spare_hen_names)
   cocks.replace(given, spare_cock_names)
+
+  // This comes second, so that the child's name doesn't change which spares the other birds get.
+  if child is some(name) {
+    hens.leave_to_child(name, given, spare_hen_names)
+    cocks.leave_to_child(name, given, spare_cock_names)
+  }
 
   var names = List<Text>(), taken = Set<Text>(), titles = Map<BirdId, Text>()
   for id: BirdId, bird in book.birds {
@@ -302,4 +318,12 @@ fn Pool.replace(edit self, given: [Text], spares: Str) {
       name = free.pop() else panic("there's a spare for each first hen")
     }
   }
+}
+
+// Puts a spare in the place of the child's name, which no bird may have with any numeral.
+fn Pool.leave_to_child(edit self, child: Str, given: [Text], spares: Str) {
+  at = @names.find_where(name => bare_key(name) == bare_key(child)) else return
+  in_use = Set.of((@names + given).map(name => bare_key(name)))
+  @names[at] = spares.words().list().last_where(spare => not in_use.has(bare_key(spare)))
+    else panic("there's a spare for each first hen, and one for the child")
 }

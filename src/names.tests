@@ -106,6 +106,22 @@ test "the spare names don't run out, even if some of them are given" {
   expect regnal_numbers(names) == regnal_numbers(Names.new(history, 1, []))
 }
 
+test "there's still a spare for the bird who'd have the child's name" {
+  (hens, child) = each(
+    ("Agnes Beryl Clothilde Dorcas Enid Freda", "Peg"),
+    ("Agnes Beryl Clothilde Dorcas Enid Freda", "Fenella"),
+    ("Horace Clovis Gerald Pepin Nigel Tarquin", "Norman"),
+    ("Agnes Beryl Clothilde Drusilla Euphemia Fenella", "Cordelia"),
+  )
+
+  given = hens.words().map(name => "{name}")
+  history = History.new(1)
+  names = Names.new(history, 1, given, child)
+  expect names.birds[..6] == given and names.child("Tib") == child
+  expect names.find_bird(child) is none
+  expect regnal_numbers(names) == regnal_numbers(Names.new(history, 1, []))
+}
+
 test "the stand-ins don't run out, even if some of them are given" {
   (own, spares) = each(
     (women, spare_women),

@@ -1,7 +1,7 @@
 // What the birds are called, and that a listener can tell every bird from every person.
 import random
 import /src/register { BirdId }
-import ./reader { Annals, says }
+import ./reader { Annals, Valley, says }
 
 test "a Keeper who would share a hen's name takes a stand-in" {
   text = Annals.new(18, ["Mildred"]).text
@@ -102,6 +102,59 @@ test "whoever would share a hen's name is renamed, and nobody else is" (seed: In
     expect (name != own[at]) == borrowed.has(own[at])
     for other in 0..at { expect (name == called[other]) == (own[at] == own[other]) }
   }
+}
+
+test "birds who would share the child's name are renamed, and nothing else changes" (seed: Int) {
+  var rng = random.new(seed)
+  hens: List<Text> = ["Agnes", "Horace", "Euphemia II"]
+  plain = Annals.new(seed, hens, "Amelia")
+  own = bird_names(plain)
+  candidates =
+    own.map(name => "{name.cut(' ').0}").filter(stem => not hens.any(hen => hen.starts_with(stem)))
+  borrowed = candidates[rng.below(candidates.size)]
+  disguise = Disguise.all[rng.below(Disguise.all.size)]
+  child = disguise.of_name(borrowed)
+  annals = Annals.new(seed, hens, child)
+  called = bird_names(annals)
+  if not says(plain.text, "Amelia") {
+    expect annals.text == plain.text and called == own
+    return
+  }
+
+  stand_in = called[own.find(borrowed) else panic("the first of a name has no numeral")]
+  expect not own.any(name => name.cut(' ').0 == stand_in)
+  expect called == own.map(name => name.replace(borrowed, stand_in))
+  expect says(annals.text, " {child}, aged six,")
+
+  // A name that's as long as hers, and that no bird has, gives the same chronicle.
+  stranger = disguise.of_name("Amelia")
+  expect annals.text.replace(stand_in, borrowed)
+    == Annals.new(seed, hens, stranger).text.replace(stranger, child)
+}
+
+test "a life calls such a bird what the chronicle does" {
+  valley = Valley.new(1, ["Mabel"], "Peg")
+  life = valley.lives[bird_names(Annals.new(1, ["Mabel"])).find("Peg") else panic("no Peg")]
+  expect says(valley.annals.text, "Peg, aged six,") and says(valley.annals.text, "Fenella")
+  expect life.name == "Fenella" and says(life.works, "She brought down Wystan.")
+  expect not valley.lives.any(
+    other => "{other.birth} {other.works} {other.posterity}".contains("Peg")
+  )
+}
+
+test "no bird gives up a name in a valley that has no child" {
+  plain = Annals.new(501)
+  expect Annals.new(501, [], plain.bird(BirdId(0))).text == plain.text
+}
+
+test "the child may share a name with a Keeper or a house" {
+  child = each("Mildred", "Snell")
+  text = Annals.new(18, [], child).text
+  expect says(text, "Mildred Snell was elected") and says(text, "{child}, aged six,")
+}
+
+fn bird_names(annals: Annals) -> List<Text> {
+  List.filled_by(annals.history.book.birds.size, at => "{annals.bird(BirdId(at))}")
 }
 
 test "a hen can't share a Keeper's full name or title either" (seed: Int) {

@@ -90,11 +90,11 @@ pub data Life { id: BirdId, name: Text, birth: Text, works: Text, posterity: Tex
 // A chronicle, with the life of every bird in the order of the register.
 pub data Valley { annals: Annals, lives: List<Life> }
 
-pub fn Valley.new(seed: Int, hens: [Text] = []) -> Valley {
-  annals = Annals.new(seed, hens)
+pub fn Valley.new(seed: Int, hens: [Text] = [], child: Str? = none) -> Valley {
+  annals = Annals.new(seed, hens, child)
   names = List.filled_by(annals.history.book.birds.size, at => "{annals.bird(BirdId(at))}")
   var lives = List<Life>()
-  for at, section in biography.write(seed, hens, names).split_text("\n\n\n") {
+  for at, section in biography.write(seed, hens, names, child).split_text("\n\n\n") {
     [heading, birth, works, posterity] = section.split_text("\n\n").map(block => flattened(block))
       else panic("the wrong number of paragraphs: {section}")
     expect heading == "THE LIFE OF {names[at]}"
