@@ -43,13 +43,16 @@ test "names of any length are refused, or leave it short enough" (seed: Int, len
     expect write(seed, hens) fails FlawedName { bearer: :hen, flaw: :too_long }
   } else {
     expect flattened(write(seed, hens)).words().count() <= 2000
+    expect flattened(write(seed, hens, child_name: "G ".repeat(length))).words().count() <= 2000
   }
 }
 
 // Of the valleys that were searched, these had the most that can't be left out.
 test "the longest names fit in the most crowded valleys" {
   hens = "A B C D E F".words().map(letter => "{letter} ".repeat(6))
-  expect flattened(write(each(12270, 2012150, 16776), hens)).words().count() <= 2000
+  seed = each(12270, 2012150, 16776)
+  expect flattened(write(seed, hens)).words().count() <= 2000
+  expect flattened(write(seed, hens, child_name: "G ".repeat(6))).words().count() <= 2000
 }
 
 // No known valley has 2,000 words that can't be cut, so a smaller budget stands in for one.

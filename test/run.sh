@@ -21,6 +21,8 @@ longest="$(printf '%049d' 0) b c d e f"
 for seed in -9223372036854775808 9223372036854775807 $(seq 0 300); do
   check_length "$seed"
   check_length "$seed" "a$longest" "b$longest" "c$longest" "d$longest" "e$longest" "f$longest"
+  check_length "$seed" "a$longest" "b$longest" "c$longest" "d$longest" "e$longest" "f$longest" \
+    --child "g$longest"
 done
 
 # A huge name is refused like any other that's too long.
@@ -30,6 +32,13 @@ status=0
 [ "$status" -eq 2 ]
 [ ! -s annals ]
 grep -q 'too long' error
+
+# So is a huge name for the child.
+status=0
+"$PROGRAM" 1 --child "$huge" > annals 2> error || status=$?
+[ "$status" -eq 2 ]
+[ ! -s annals ]
+grep -q "child's name is too long" error
 
 # So is a huge name that no bird has, and nothing is saved.
 status=0
