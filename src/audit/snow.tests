@@ -35,6 +35,23 @@ test "the reckoning dates a turn of the snow that no entry tells" {
   expect says(Annals.new(seed).reckoning, reckoning)
 }
 
+test "another snow egg of the same year is told before the last is cracked" {
+  (seed, earlier, loss) = each(
+    (119, "In 47 an egg of snow was hatched", "gone down. That same year there was one snow egg"),
+    (20006, "Two years later the Keeper went without", "attention. That same year there was one"),
+    (1332, "In 259 the fields were given two eggs of snow", "a body. That same year there was one"),
+    (34987, "In 78 the snow of Edna,", "in a new way. That same year there was one snow egg"),
+    (327, "In 197 an egg of snow was hatched", "an earlier age. That same year the last snow egg"),
+  )
+
+  text = Annals.new(seed).text
+  expect says(text, earlier) and says(text, loss)
+}
+
+test "a famine that speaks only of the child's own egg follows the loss" {
+  expect says(Annals.new(57).text, "the same page twice. That same year the fields were given")
+}
+
 const first_snow_hen = BirdId(5)
 
 fn audit(annals: Annals) {
