@@ -1,0 +1,102 @@
+// The order of one year's entries, which mustn't make it seem that a snow egg was used twice.
+import /src/harvest
+import /src/history { History }
+import ./reader { Annals, Entry, Kind, says }
+
+test "no snow egg follows the last, and no other entry is out of place" (seed: Int) {
+  audit(Annals.new(seed))
+}
+
+test "nor in a valley that spent another snow egg in the year of a loss" (start: i32) {
+  set_time_limit(120s)
+  var seed = Int(start)
+  while not has_crowded_loss(History.new(seed)) { seed += 1 }
+  audit(Annals.new(seed))
+}
+
+test "nor when that year has three entries" {
+  audit(Annals.new(each(1366, 2471, 3952, 9842, 15085, 19646, 35362)))
+}
+
+// Two of each: snow that flooded the fields, was too little, was violent, and missed them.
+test "nor when its famine speaks of snow" {
+  audit(Annals.new(each(655, 10360, 3169, 12023, 2134, 1568, 6605, 34987)))
+}
+
+// The year of a loss also hatched a very old snow egg, or had a famine and other snow.
+fn has_crowded_loss(history: History) -> Bool {
+  book = history.book
+  book.storms.filter(storm => storm.occasion == :child).any(last => {
+    snowfalls = book.storms_in(last.year).count(storm => storm.weather == :snow)
+    hatched = book.birds.filter(bird => bird.born == last.year).filter_map(bird => bird.egg)
+    hatched.any(egg => book.eggs[egg].weather == :snow and book.eggs[egg].laid <= last.year - 20)
+      or (snowfalls > 1 and history.outcome_in(last.year).is_famine)
+  })
+}
+
+fn is_loss(entry: Entry) -> Bool { entry.kind() is :snow_lost | :snow_lost_again }
+
+table usual_place(kind: Kind) -> Int {
+  :birth or :disproof                           => 0
+  :snow_lost or :snow_found or :snow_lost_again => 1
+  :last_founder                                 => 2
+  :best_gamble                                  => 3
+  :oldest_egg                                   => 4
+  :ceremony                                     => 5
+  :fallen_hoard or :famine                      => 6
+}
+
+fn audit(annals: Annals) {
+  entries = annals.entries()
+  var unmoved = List<Entry>()
+  for at, entry in entries {
+    if is_loss(entry) { audit_sequel(annals, entry, entries[at + 1..]) }
+
+    may_have_moved = is_loss(entry)
+      and entries.get(at - 1) is some(before)
+      and before.year == entry.year
+      and tells_of_other_snow(annals, before)
+    if not may_have_moved { unmoved.push(entry) }
+  }
+
+  expect unmoved.map(entry => (entry.year, usual_place(entry.kind()))).is_sorted()
+}
+
+fn audit_sequel(annals: Annals, loss: Entry, later: [Entry]) {
+  for entry in later {
+    if entry.year == loss.year {
+      expect not tells_of_other_snow(annals, entry)
+    } else if entry.text.contains("snow") {
+      expect annals.history.book.eggs.any(egg => {
+        egg.weather == :snow and loss.year < egg.laid <= entry.year
+      }) or is_new_snow_hen(annals, entry)
+    }
+  }
+}
+
+// This entry looks ahead, to all the eggs that its hen went on to lay.
+fn is_new_snow_hen(annals: Annals, entry: Entry) -> Bool {
+  entry.kind() == :best_gamble
+    and not says(entry.text, "an egg of snow")
+    and annals.history.book.birds.any(bird => bird.born == entry.year and bird.lays(:snow))
+}
+
+// Whether an entry in the year of a loss speaks of a snow egg that isn't the child's.
+fn tells_of_other_snow(annals: Annals, entry: Entry) -> Bool {
+  if not entry.text.contains("snow") { return false }
+  if entry.kind() != :famine { return true }
+
+  annals.storms_in(entry.year).any(storm => {
+    fits = if says(entry.text, "were given") {
+      harvest.reaches_fields(storm)
+    } else if says(entry.text, "the snow of") {
+      not harvest.reaches_fields(storm)
+    } else if says(entry.text, "the temper of") {
+      storm.habit == :violent
+    } else {
+      true
+    }
+
+    fits and storm.weather == :snow and storm.occasion != :child
+  })
+}
