@@ -22,6 +22,7 @@
 12. A life agrees with the record, the chronicle and every other life, in each name, date, pedigree
     and blame.
 13. The child has the same name wherever the chronicle names her.
+14. Once the last snow egg is cracked, no later entry tells of another until a hen has laid one.
 
 ## Other rules
 - The program makes only text, and no pictures or sound.
@@ -50,6 +51,9 @@
   return. Other events are a selection, and are dropped if they'd take the text past 2,000 words.
   Names count as words, so a name of many words can crowd them out.
 - The snow's story isn't scripted. It may be back within a few years, or never.
+- A loss of the snow is told before its year's anecdotes and calamities. But if any of those that are
+  printed tells of another snow egg, hatched or cracked, the loss comes straight after the last that
+  does. A famine that speaks only of the child's own egg follows the loss.
 - The snow's return is the first snow after its loss, even if that's late, strays or comes indoors.
 - The last word on the snow is the last entry on its loss or return that's printed. If that's a loss,
   and a living hen lays snow or some is on the shelf, the reckoning says "Snow came back into the

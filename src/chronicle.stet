@@ -49,7 +49,7 @@ fn assemble(
   snow_turn: Text?,
   take voice: Voice,
 ) -> List<Block> {
-  in_order = passages.sorted_by(entry => entry.year)
+  in_order = snow.with_losses_delayed(story.history.book, passages.sorted_by(entry => entry.year))
   var blocks = frame.prologue(story, seed, edit voice)
   for at, heading in reigns.headings(story) {
     blocks.push(heading)

@@ -1,7 +1,7 @@
 // New breeds: the notice that announces each, and what became of its promise.
 import random
 import /src/page { Block }
-import /src/register { BirdId, Register, Storm }
+import /src/register { BirdId, Egg, Register, Storm }
 import /src/weather { Weather }
 import ./catalogue { Entry, Promise }
 import ./passage { Passage }
@@ -48,15 +48,18 @@ fn announce(story: Story, seed: Int, edit voice: Voice) -> List<Breed> {
         year: storm.year,
         importance: :great,
         text: disgrace(storm, title, promise, edit voice),
+        eggs: [storm.egg],
       })
     } else if has_held(book, weather, promise) {
       after += vindication(edit voice)
     }
 
+    egg = hen.egg else panic("no founder is of a new breed")
     told.push(Passage {
       year: hen.born,
       importance: :essential,
-      text: birth(story, id, edit voice),
+      text: birth(story, id, book.eggs[egg], edit voice),
+      eggs: [egg],
       after,
     })
 
@@ -82,10 +85,8 @@ fn choose_promise(
   }) else panic("there are promises to choose from")
 }
 
-fn birth(story: Story, id: BirdId, edit voice: Voice) -> Text {
-  book = story.history.book
-  hen = book.birds[id]
-  egg = book.eggs[hen.egg else panic("no founder is of a new breed")]
+fn birth(story: Story, id: BirdId, egg: Egg, edit voice: Voice) -> Text {
+  hen = story.history.book.birds[id]
   name = story.bird(id)
   hers = "the {hen.traits.from_dam.name} of {story.bird(egg.dam)}"
   his = "the {hen.traits.from_sire.name} of {story.bird(egg.sire)}"

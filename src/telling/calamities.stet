@@ -2,9 +2,9 @@
 import /src/flock { Need }
 import /src/harvest { Blight, Exposure }
 import /src/history
-import /src/register { BirdId, Storm }
+import /src/register { BirdId, EggId, Storm }
 import ./blame
-import ./passage { Passage }
+import ./passage { Importance, Passage }
 import ./story { Story, neighbours, tally }
 import ./voice { Voice }
 
@@ -20,13 +20,14 @@ pub fn passages(story: Story, edit voice: Voice) -> List<Passage> {
       fallen = story.history.book.storms_in(year).filter(storm => storm.occasion == :shelf_fell)
       is_famine = story.history.outcome_in(year).is_famine
       if not fallen.is_empty() {
-        told.push(Passage { year, importance: :great, text: bump(story, year, fallen, edit voice) })
+        text = bump(story, year, fallen, edit voice)
+        told.push(Passage { year, importance: :great, text, eggs: eggs_of(fallen) })
       } else if year == reign.last and reign.ending == :overthrown {
-        told.push(Passage { year, importance: :great, text: famine(story, year, edit voice) })
+        told.push(famine(story, year, :great, edit voice))
       } else if is_famine
           and not has_starved
           and not (reign.ending == :overthrown and reign.last - year < 5) {
-        told.push(Passage { year, importance: :minor, text: famine(story, year, edit voice) })
+        told.push(famine(story, year, :minor, edit voice))
       }
 
       if is_famine { has_starved = true }
@@ -68,7 +69,7 @@ fn bump(story: Story, year: Int, fallen: [Storm], edit voice: Voice) -> Text {
   "the high shelf held {tally(fallen)}. {culprit} All went off together. {damage} {aftermath}"
 }
 
-fn famine(story: Story, year: Int, edit voice: Voice) -> Text {
+fn famine(story: Story, year: Int, importance: Importance, edit voice: Voice) -> Passage {
   hunger = if story.is_kin_ruling(year) {
     voice.remark(
       "kin's famine",
@@ -95,7 +96,8 @@ fn famine(story: Story, year: Int, edit voice: Voice) -> Text {
   }
 
   blight = story.history.outcome_in(year).harvest.blight else panic("every famine has a blight")
-  "{cause(story, year, blight, edit voice)} {ruin(blight, edit voice)} {hunger}"
+  Cause { text, eggs } = cause(story, year, blight, edit voice)
+  Passage { year, importance, text: "{text} {ruin(blight, edit voice)} {hunger}", eggs }
 }
 
 fn ruin(blight: Blight, edit voice: Voice) -> Text {
@@ -109,34 +111,44 @@ table ruins(blight: Blight) -> List<Text> {
   :flattening => ["was laid flat", "was afterwards sold as matting", "did not get up"]
 }
 
-fn cause(story: Story, year: Int, blight: Blight, edit voice: Voice) -> Text {
+// The sentence that says why a harvest failed, and the eggs that it speaks of.
+data Cause { text: Text, eggs: List<EggId> }
+
+fn cause(story: Story, year: Int, blight: Blight, edit voice: Voice) -> Cause {
   felt = story.history.book.storms_in(year).filter(harvest.reaches_fields)
   match blight {
     :drought => shortage(story, year, :water, edit voice)
     :gloom => shortage(story, year, :warmth, edit voice)
-    :flood => "the fields were given {tally(felt.filter(storm => storm.weather.water > 0))}."
+    :flood => {
+      wet = felt.filter(storm => storm.weather.water > 0)
+      Cause { text: "the fields were given {tally(wet)}.", eggs: eggs_of(wet) }
+    }
     :flattening => if blame.culprit(story.history, year) is some(storm) {
       mother = layer(story, storm)
-      "an egg of {storm.weather.noun} proved to have the temper of its mother, {mother}."
+      text = "an egg of {storm.weather.noun} proved to have the temper of its mother, {mother}."
+      Cause { text, eggs: [storm.egg] }
     } else {
-      "the fields endured {tally(felt.filter(storm => storm.weather.harm > 0))}."
+      harmful = felt.filter(storm => storm.weather.harm > 0)
+      Cause { text: "the fields endured {tally(harmful)}.", eggs: eggs_of(harmful) }
     }
   }
 }
 
 // Why the fields didn't get what they needed.
-fn shortage(story: Story, year: Int, need: Need, edit voice: Voice) -> Text {
+fn shortage(story: Story, year: Int, need: Need, edit voice: Voice) -> Cause {
   book = story.history.book
   if blame.culprit(story.history, year) is some(storm) {
     failing = lapse(storm, edit voice) else panic("a shortage is blamed on a storm that missed")
     stakes = if would_have_fed(story, storm) { ", on which all depended," } else { "" }
-    return "the {storm.weather.noun} of {layer(story, storm)}{stakes} {failing}."
+    text = "the {storm.weather.noun} of {layer(story, storm)}{stakes} {failing}."
+    return Cause { text, eggs: [storm.egg] }
   }
 
   // Every egg did its duty, so there were too few.
   for id: BirdId, bird in book.birds {
     if bird.born != year { continue }
-    weather = book.eggs[bird.egg else continue].weather
+    staked = bird.egg else continue
+    weather = book.eggs[staked].weather
     if need.is_well_met_by(weather) and not book.had_left(weather, year) {
       prize = if bird.sex == :cock {
         "It was a cockerel."
@@ -148,15 +160,19 @@ fn shortage(story: Story, year: Int, need: Need, edit voice: Voice) -> Text {
         "The hen laid {bird.traits.weather().noun}, in her own good time."
       }
 
-      return "{story.keeper_in(year).name} staked the {weather.noun} that the fields were "
+      text = "{story.keeper_in(year).name} staked the {weather.noun} that the fields were "
         + "waiting for, and hatched it. {prize}"
+      return Cause { text, eggs: [staked] }
     }
   }
 
   useful = book.storms_in(year).filter(storm => need.met_by(storm.weather) > 0)
   wanted = if need == :water { "wet" } else { "warm" }
-  if useful.is_empty() { return "nothing was cracked to {wanted} the fields." }
-  "the fields had only {tally(useful)} to {wanted} them."
+  if useful.is_empty() {
+    return Cause { text: "nothing was cracked to {wanted} the fields.", eggs: [] }
+  }
+
+  Cause { text: "the fields had only {tally(useful)} to {wanted} them.", eggs: eggs_of(useful) }
 }
 
 // How a storm missed the fields, if it did.
@@ -191,5 +207,7 @@ fn would_have_fed(story: Story, missed: Storm) -> Bool {
 
   not harvest.outcome(story.history.stores_before(missed.year), exposure).is_famine
 }
+
+fn eggs_of(storms: [Storm]) -> List<EggId> { storms.map(storm => storm.egg) }
 
 fn layer(story: Story, storm: Storm) -> Str { story.bird(story.history.book.eggs[storm.egg].dam) }

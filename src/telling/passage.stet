@@ -1,4 +1,5 @@
 import /src/page { Block }
+import /src/register { EggId }
 import /src/words
 
 // When there isn't room for everything, the later of these are left out first.
@@ -11,6 +12,7 @@ pub data Passage {
   year: Int,
   importance: Importance,
   text: Text,
+  eggs: List<EggId>,  // Those whose cracking or hatching it tells of.
   after: List<Block> = [],
   snow_turn: SnowTurn? = none,  // If it tells of the snow's loss or return.
 }

@@ -22,6 +22,7 @@ pub fn passages(story: Story, edit voice: Voice) -> List<Passage> {
       year: lost.year,
       importance: :essential,
       text: loss(story, lost, child, edit voice),
+      eggs: [lost.egg],
       snow_turn: :lost,
     },
   ]
@@ -31,6 +32,7 @@ pub fn passages(story: Story, edit voice: Voice) -> List<Passage> {
     year: found.year,
     importance: :essential,
     text: recovery(story, lost, found, child, edit voice),
+    eggs: [found.egg],
     snow_turn: :found,
   })
 
@@ -38,10 +40,38 @@ pub fn passages(story: Story, edit voice: Voice) -> List<Passage> {
       is some(again) {
     text = "the last snow egg was spent to please a child. I have checked, and am not copying "
       + "the same page twice."
-    told.push(Passage { year: again.year, importance: :great, text, snow_turn: :lost })
+    told.push(Passage {
+      year: again.year,
+      importance: :great,
+      text,
+      eggs: [again.egg],
+      snow_turn: :lost,
+    })
   }
 
   told
+}
+
+// The child's egg is the last only once the year's other snow eggs are gone, so this moves a loss
+// down past any entry that tells of one. The entries must be in order of year.
+pub fn with_losses_delayed(book: Register, entries: [Passage]) -> List<Passage> {
+  claim result.size == entries.size and every entry in entries { result.has(entry) }
+
+  var ordered: List<Passage> = copy entries
+  for at, loss in entries {
+    if loss.snow_turn != :lost { continue }
+    last = entries.find_last_where(entry => {
+      entry.year == loss.year
+        and entry.eggs.any(egg => book.eggs[egg].weather == :snow and not loss.eggs.has(egg))
+    }) else continue
+
+    if last > at {
+      moved = ordered.remove(at)
+      ordered.insert(last, moved)
+    }
+  }
+
+  ordered
 }
 
 fn first_snow_after(history: History, year: Int) -> Storm? {
