@@ -115,6 +115,24 @@ test "only the last name for the child counts" with scenarios {
   })
 }
 
+test "the child keeps a name that differs from a hen's by a word like Liv or Li" with scenarios {
+  (hen, child) = each(("Princess Di", "Princess Liv"), ("Mei", "Mei Li"), ("Anna", "Anna Dix"))
+  with_tool(() => {
+    text = run_command("1 '{hen}' --child '{child}'").stdout.words().list().join(" ")
+    expect text.contains("{hen} laid drizzle")
+    expect text.contains("{child}, aged six,") and text.contains("{child}, who was seventy-nine,")
+  })
+}
+
+test "and a bird keeps its own" with scenarios {
+  (arguments, child) =
+    each(("1 --life Olive", "Olive Li"), ("1 'Mabel V' --life 'Mabel VI'", "Mabel Vi"))
+  with_tool(() => {
+    expect run_command("{arguments} --child '{child}'")
+      == CommandResult { stdout: run_command(arguments).stdout }
+  })
+}
+
 test "a later child stays unnamed" with scenarios {
   with_tool(() => {
     text = run_command("0 --child Amelia").stdout.words().list().join(" ")
