@@ -1,6 +1,7 @@
 // What the birds are called, and that a listener can tell every bird from every person.
 import random
 import /src/register { BirdId }
+import /src/words
 import ./reader { Annals, Valley, says }
 
 test "a Keeper who would share a hen's name takes a stand-in" {
@@ -130,6 +131,38 @@ test "birds who would share the child's name are renamed, and nothing else chang
   stranger = disguise.of_name("Amelia")
   expect annals.text.replace(stand_in, borrowed)
     == Annals.new(seed, hens, stranger).text.replace(stranger, child)
+}
+
+type Numeral = Int where 1 <= it < 4000
+
+// One letter is a capital and the rest are small, or the other way round.
+fn mixed_case(capitals: Str, edit rng: random.Rng) -> Text {
+  at = rng.below(capitals.size)
+  small = capitals.lower_ascii()
+  if rng.below(2) == 0 {
+    "{small[..at]}{capitals[at..at + 1]}{small[at + 1..]}"
+  } else {
+    "{capitals[..at]}{small[at..at + 1]}{capitals[at + 1..]}"
+  }
+}
+
+test "a word of mixed case makes another name, so nobody is renamed" (seed: Int, number: Numeral) {
+  letters = words.roman(number)
+  if letters.size == 1 { return }
+
+  var rng = random.new(seed)
+  word = mixed_case(letters, edit rng)
+  plain = Annals.new(seed, ["Mabel", "Dot"], "Amelia")
+  own = people(plain)
+  birds = bird_names(plain)
+  hen = "{own[rng.below(own.size)]} {word}"
+  for stem in ["Mabel", birds[rng.below(birds.size)]] {
+    child = "{stem} {word}"
+    annals = Annals.new(seed, ["Mabel", hen], child)
+    expect bird_names(annals) == birds.map(name => name.replace("Dot", hen))
+    expect annals.names.keepers == plain.names.keepers and annals.names.houses == plain.names.houses
+    expect says(annals.text, "{child}, aged six,") == says(plain.text, "Amelia, aged six,")
+  }
 }
 
 test "a life calls such a bird what the chronicle does" {
