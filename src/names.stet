@@ -98,7 +98,7 @@ pub fn Names.new(history: History, seed: Int, given: [Text], child: Str? = none)
     if reign.house == houses.size { houses.push(surname(edit families)) }
   }
 
-  reserved = Reserved { keys: Set.of(chosen.map(name => bare_key(name))) }
+  reserved = Reserved { names: chosen }
   houses = name_houses(houses, reserved)
 
   // Birds give up the child's name only if there's a child, and she hasn't lost it to a first hen.
@@ -162,9 +162,14 @@ fn find_flaw(given: [Text]) -> Flaw? {
 fn tidied(name: Str) -> Text { unicode.words(name).join(" ") }
 
 // The names that the user gave to hens, which no person may have.
-type Reserved { keys: Set<Text> }
+type Reserved { names: List<Text> }
 
-fn Reserved.has(self, name: Str) -> Bool { @keys.has(bare_key(name)) }
+fn Reserved.has(self, name: Str) -> Bool { @names.any(given => is_same_name(given, name)) }
+
+// Case decides what's a numeral, so "MEI LI" and "Mei Li" match only when they're compared whole.
+fn is_same_name(one: Str, other: Str) -> Bool {
+  bare_key(one) == bare_key(other) or unicode.name_key(one) == unicode.name_key(other)
+}
 
 // What's left of a name without its case or its numerals.
 fn bare_key(name: Str) -> Text {
@@ -173,8 +178,11 @@ fn bare_key(name: Str) -> Text {
   unicode.name_key(kept.join(" "))
 }
 
+// "II", "ii" and "2" are numerals, but a word of mixed case, such as "Liv", is a name.
 fn is_numeral(word: Str) -> Bool {
-  words.from_roman(word.upper_ascii()) is not none or word.bytes.all(byte => byte.is_digit())
+  capitals = word.upper_ascii()
+  if word != capitals and word != word.lower_ascii() { return false }
+  words.from_roman(capitals) is not none or word.bytes.all(byte => byte.is_digit())
 }
 
 fn first_free(own: Str, spares: Str, is_free: fn(Str) -> Bool) -> Text {

@@ -24,7 +24,14 @@ test "so does a child" {
 }
 
 test "even if her name was chosen" {
-  (hen, child) = each(("Mabel", "Mabel"), ("Mabel II", "MABEL"), ("Old Meg", " old  meg 2"))
+  (hen, child) = each(
+    ("Mabel", "Mabel"),
+    ("Mabel II", "MABEL"),
+    ("Old Meg", " old  meg 2"),
+    ("MEI LI", "Mei Li"),
+    ("Mabel Vi", "Mabel VI"),
+  )
+
   text = Annals.new(8, [hen], child).text
   expect says(text, "{hen} laid drizzle") and says(text, "The miller's daughter Nan, aged six,")
   expect says(text, "Nan, who was thirty-four,")
