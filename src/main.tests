@@ -104,11 +104,11 @@ test "names the child when the snow is lost and when it returns, and wraps the l
 }
 
 test "only the last name for the child counts" with scenarios {
-  first = each("Amelia", "' '")
+  first = each("Amelia", "' '", "Mabel")
   last = "'Her Most Serene Highness Wilhelmina Featherstonehaugh-Smythe'"
   with_tool(() => {
-    printed = run_command("449 --child {first} --child {last}")
-    expect printed == run_command("449 --child {last}")
+    printed = run_command("449 Mabel --child {first} --child {last}")
+    expect printed == run_command("449 Mabel --child {last}")
     expect printed.stdout.contains(
       "daughter Her Most Serene Highness Wilhelmina\nFeatherstonehaugh-Smythe, aged six,"
     )
@@ -165,6 +165,27 @@ test "refuses a bad name for the child, even if it wouldn't be printed" with sce
     write_file("old.txt", "kept")
     expect run_command("{arguments} --child '{name}'")
       == CommandResult { exit_code: 2, stderr: "annals: the child's name {complaint}\n" }
+    expect read_file("old.txt") == "kept" and read_file("new.txt") is none
+  })
+}
+
+test "refuses a hen's name for the child, even if it wouldn't be printed" with scenarios {
+  arguments = each("1", "501", "1 --life Dot", "1 --out old.txt", "501 --life Dot --out new.txt")
+  (hen, child) = each(
+    ("Mabel", "Mabel"),
+    ("Mabel II", "mabel"),
+    ("Old Meg", " old  meg 2"),
+    ("MEI LI", "Mei Li"),
+    ("Mabel Vi", "Mabel VI"),
+  )
+
+  with_tool(() => {
+    write_file("old.txt", "kept")
+    expect run_command("{arguments} Dot '{hen}' --child '{child}'") == CommandResult {
+      exit_code: 2,
+      stderr: "annals: the child's name can't be one that's given to a hen\n",
+    }
+
     expect read_file("old.txt") == "kept" and read_file("new.txt") is none
   })
 }
