@@ -1,5 +1,6 @@
 // What the birds are called, and that a listener can tell every bird from every person.
 import random
+import /src/names { BadNames }
 import /src/register { BirdId }
 import /src/words
 import ./reader { Annals, Valley, says }
@@ -96,7 +97,7 @@ test "whoever would share a hen's name is renamed, and nobody else is" (seed: In
   own = people(Annals.new(seed))
   candidates = Set.of(own + ["Cecily", "Hugh", "Nan", "Arkle", "Mildred", "Thrupp"]).keys()
   borrowed = rng.sample(candidates, rng.between(1, 6))
-  given = borrowed.map(name => Disguise.all[rng.below(Disguise.all.size)].of_name(name))
+  given = borrowed.map(name => disguised(name, edit rng))
   annals = Annals.new(seed, given)
   for at, name in given { expect annals.bird(BirdId(at)) == name }
 
@@ -110,6 +111,29 @@ test "whoever would share a hen's name is renamed, and nobody else is" (seed: In
     expect (name != own[at]) == borrowed.has(own[at])
     for other in 0..at { expect (name == called[other]) == (own[at] == own[other]) }
   }
+}
+
+fn disguised(name: Str, edit rng: random.Rng) -> Text {
+  Disguise.all[rng.below(Disguise.all.size)].of_name(name)
+}
+
+test "the child's name is refused if a hen was given it, and is otherwise hers" (seed: Int) {
+  var rng = random.new(seed)
+  candidates: List<Text> = ["Mabel", "Old Meg", "Zoë", "Agnes", "Horace", "Tib", "Nan", "Maud"]
+  hens = rng.sample(candidates, rng.between(1, 6))
+  wanted = candidates[rng.below(candidates.size)]
+  child = disguised(wanted, edit rng)
+  annals = Annals.new(seed, hens.map(name => disguised(name, edit rng)), child) catch BadNames(_) {
+    expect hens.has(wanted)
+    return
+  }
+
+  for entry in annals.entries() {
+    if entry.kind() == :snow_lost { expect says(entry.text, " {child}, aged six,") }
+    if entry.kind() == :snow_found { expect says(entry.text, " {child}, who ") }
+  }
+
+  expect not hens.has(wanted)
 }
 
 test "birds who would share the child's name are renamed, and nothing else changes" (seed: Int) {
