@@ -1,9 +1,7 @@
 # Notes
 
 ## Open questions
-- What should happen if `--child` has a name that's also given to a first hen, as in
-  `1 Mabel --child Mabel`? The ticket calls the child Mabel, but rule 9 forbids it. For now the hen
-  keeps the name and the child takes a stand-in, as she always has. It could be refused instead.
+None.
 
 ## Rules that must always hold
 1. Every storm comes from an egg that a hen laid, and is the weather that she lays.
@@ -21,7 +19,8 @@
     add up to the reckoning.
 12. A life agrees with the record, the chronicle and every other life, in each name, date, pedigree
     and blame.
-13. The child has the same name wherever the chronicle names her.
+13. The child has the same name wherever the chronicle names her. If one was accepted from `--child`,
+    it's that one.
 14. Once the last snow egg is cracked, no later entry tells of another until a hen has laid one.
 
 ## Other rules

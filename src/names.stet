@@ -33,11 +33,10 @@ const surnames =
   "Thrupp Mudge Oakum Pellow Grice Quill Tarn Wimble Snell Furze Dimmock Clegg Yarrow"
 
 // These stand in for a person's name that a hen has, and are taken in order. A given name rules out
-// only one name of each kind, so six of each are enough. The child needs a seventh, since the name
-// that's chosen for her may be one of these.
+// only one name of each kind, so six of each are enough.
 const spare_women = "Cecily Alys Ellen Margery Rohese Sabeth"
 const spare_men = "Hugh Anselm Piers Roger Walter Wulfric"
-const spare_children = "Nan Bess Kit Moll Sukey Tilly Wren"
+const spare_children = "Nan Bess Kit Moll Sukey Tilly"
 const spare_surnames = "Arkle Bunce Crake Dabney Gosse Hackett"
 
 pub data Person { name: Text, is_woman: Bool }
@@ -60,6 +59,7 @@ const max_name_characters = 60
 pub table BadNames | message: LogLine {
   too_many         | "the valley begins with six hens, so give at most six names"
   repeated         | "no two of the first hens can have the same name"
+  shared_by_child  | "the child's name can't be one that's given to a hen"
 }
 
 pub table Bearer | noun: LogLine {
@@ -87,6 +87,9 @@ pub type Names {
 pub fn Names.new(history: History, seed: Int, given: [Text], child: Str? = none) -> Names {
   chosen = checked(given)
   chosen_child = child.map(name => checked_child(name))
+  reserved = Reserved { names: chosen }
+  if chosen_child is some(name) and reserved.has(name) { fail BadNames.shared_by_child }
+
   var rng = random.stream(seed, 1)
   var female = Pool.new(women, edit rng), male = Pool.new(men, edit rng)
   var families = Pool.new(surnames, edit rng)
@@ -98,16 +101,11 @@ pub fn Names.new(history: History, seed: Int, given: [Text], child: Str? = none)
     if reign.house == houses.size { houses.push(surname(edit families)) }
   }
 
-  reserved = Reserved { names: chosen }
   houses = name_houses(houses, reserved)
 
-  // Birds give up the child's name only if there's a child, and she hasn't lost it to a first hen.
+  // Birds give up the child's name only if there's a child.
   has_child = history.book.storms.any(storm => storm.occasion == :child)
-  kept_for_child = if has_child and chosen_child is some(name) and not reserved.has(name) {
-    chosen_child
-  } else {
-    none
-  }
+  kept_for_child = if has_child { chosen_child } else { none }
 
   Names {
     birds: name_birds(history.book, chosen, kept_for_child, edit rng),
@@ -128,7 +126,7 @@ pub fn Names.find_bird(self, name: Str) -> BirdId? {
 
 // What to call the child whom the seed would call `own`.
 pub fn Names.child(self, own: Str) -> Text {
-  first_free(@chosen_child else own, spare_children, name => not @reserved.has(name))
+  @chosen_child else first_free(own, spare_children, name => not @reserved.has(name))
 }
 
 fn checked(given: [Text]) -> List<Text> {

@@ -24,23 +24,9 @@ test "so does a child" {
   expect says(text, "Nan, who was thirty-four,")
 }
 
-test "even if her name was chosen" {
-  (hen, child) = each(
-    ("Mabel", "Mabel"),
-    ("Mabel II", "MABEL"),
-    ("Old Meg", " old  meg 2"),
-    ("MEI LI", "Mei Li"),
-    ("Mabel Vi", "Mabel VI"),
-  )
-
-  text = Annals.new(8, [hen], child).text
-  expect says(text, "{hen} laid drizzle") and says(text, "The miller's daughter Nan, aged six,")
-  expect says(text, "Nan, who was thirty-four,")
-}
-
-test "and even if the hens have six of her stand-ins" {
-  text = Annals.new(8, ["Nan", "Bess", "Kit", "Moll", "Sukey", "Tilly"], "Kit").text
-  expect says(text, "The miller's daughter Wren, aged six,")
+test "even if the hens have five of her stand-ins" {
+  text = Annals.new(8, ["Nan", "Bess", "Kit", "Moll", "Sukey", "Posy"]).text
+  expect says(text, "The miller's daughter Tilly, aged six,")
 }
 
 test "so do a man and a house" {
@@ -130,7 +116,7 @@ test "the child's name is refused if a hen was given it, and is otherwise hers" 
 
   for entry in annals.entries() {
     if entry.kind() == :snow_lost { expect says(entry.text, " {child}, aged six,") }
-    if entry.kind() == :snow_found { expect says(entry.text, " {child}, who ") }
+    if entry.kind() == :snow_found { expect says(entry.text, " {child}, who") }
   }
 
   expect not hens.has(wanted)
