@@ -197,10 +197,37 @@ test "no bird gives up a name in a valley that has no child" {
   expect Annals.new(501, [], plain.bird(BirdId(0))).text == plain.text
 }
 
-test "the child may share a name with a Keeper or a house" {
-  child = each("Mildred", "Snell")
-  text = Annals.new(18, [], child).text
-  expect says(text, "Mildred Snell was elected") and says(text, "{child}, aged six,")
+test "a Keeper or a house gives way to the child" {
+  (seed, child, phrase) = each(
+    (1, "Matilda", "Cecily died in 98"),
+    (18, "Mildred", "Cecily Snell was elected"),
+    (18, "Mildred Snell", "Cecily Snell was elected"),
+    (18, "Mildred the Tender", "CECILY THE TENDER"),
+    (18, "Snell", "Mildred Arkle was elected"),
+    (1791, "Furze", "The Arkles"),
+  )
+
+  text = Annals.new(seed, [], child).text
+  expect says(text, phrase) and says(text, "{child}, aged six,")
+}
+
+test "and does so in a life too" {
+  olive = Valley.new(1, [], "Matilda").lives[2]
+  expect olive.name == "Olive" and says(olive.posterity, "She died in 86, under Cecily.")
+}
+
+test "a stand-in is never the child's name" {
+  expect says(Annals.new(18, ["Mildred"], "Cecily").text, "Alys Snell was elected")
+  expect says(Annals.new(18, ["Snell"], "Arkle").text, "Mildred Bunce was elected")
+}
+
+test "no Keeper or house gives way in a valley that has no child" {
+  for name in people(Annals.new(501)) {
+    expect Annals.new(501, [], name).text == Annals.new(501).text
+    for stand_in in ["Cecily", "Hugh", "Arkle"] {
+      expect Annals.new(501, [name], stand_in).text == Annals.new(501, [name]).text
+    }
+  }
 }
 
 fn bird_names(annals: Annals) -> List<Text> {
