@@ -138,6 +138,24 @@ test "the stand-ins don't run out, even if some of them are given" {
   expect Set.of(people).size == people.size
 }
 
+test "nor when the child has a seventh name of the same kind" {
+  history = History.new(5820)
+  plain = Names.new(history, 5820, [])
+  (own, spares) = each(
+    (plain.keepers.filter(keeper => keeper.is_woman).map(keeper => keeper.name), spare_women),
+    (plain.keepers.filter(keeper => not keeper.is_woman).map(keeper => keeper.name), spare_men),
+    (plain.houses, spare_surnames),
+  )
+
+  count = each(1..=min(own.size, 7))
+  var given = own[..count] + spares.words().map(name => "{name}")[..7 - count]
+  child = given.remove(each(0, 6))
+  names = Names.new(history, 5820, given, child)
+  people = names.keepers.map(keeper => keeper.name) + names.houses
+  expect not people.any(name => given.has(name) or name == child)
+  expect Set.of(people).size == people.size
+}
+
 test "a name may have six words and 60 code points, however it's spaced or encoded" {
   word_count = each(1, 6, 7)
   length = each(13, 60, 61)

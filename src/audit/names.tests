@@ -230,6 +230,34 @@ test "no Keeper or house gives way in a valley that has no child" {
   }
 }
 
+test "no Keeper or house has the child's name or a hen's, and no other is renamed" (seed: Int) {
+  var rng = random.new(seed)
+  plain = Annals.new(seed)
+  own = rulers(plain)
+  borrowed = rng.sample(Set.of(own + stand_ins).keys(), rng.between(1, 7))
+  given = borrowed.map(name => disguised(name, edit rng))
+  annals = Annals.new(seed, given[1..], given[0])
+  in_use = if says(plain.text, "aged six,") { borrowed[..] } else { borrowed[1..] }
+  called = rulers(annals)
+  for at, name in called {
+    expect not in_use.has(name) and (name != own[at]) == in_use.has(own[at])
+    for other in 0..at { expect (name == called[other]) == (own[at] == own[other]) }
+  }
+}
+
+const stand_ins: List<Text> = ["Cecily", "Alys", "Hugh", "Anselm", "Arkle", "Bunce"]
+
+test "they give way to the child just as they would to a hen" (seed: Int) {
+  var rng = random.new(seed)
+  plain = Annals.new(seed)
+  at = rng.below(plain.chapters.size)
+  candidates = styles(plain, at) + [plain.names.keepers[at].name] + plain.names.houses
+  name = disguised(candidates[rng.below(candidates.size)], edit rng)
+  hens = rng.sample(stand_ins, rng.between(0, 5))
+  as_hen = if says(plain.text, "aged six,") { hens + [name] } else { hens }
+  expect rulers(Annals.new(seed, hens, name)) == rulers(Annals.new(seed, as_hen))
+}
+
 fn bird_names(annals: Annals) -> List<Text> {
   List.filled_by(annals.history.book.birds.size, at => "{annals.bird(BirdId(at))}")
 }
@@ -258,9 +286,14 @@ fn styles(annals: Annals, reign: Int) -> List<Text> {
   ["{annals.names.keepers[reign].name} {house}", title]
 }
 
-// The names of the Keepers, the houses and the child, without regnal numbers.
+// The names of the Keepers and the houses, without regnal numbers.
+fn rulers(annals: Annals) -> List<Text> {
+  annals.names.keepers.map(keeper => "{keeper.name.cut(' ').0}") + annals.names.houses
+}
+
+// The same, with the child's.
 fn people(annals: Annals) -> List<Text> {
-  var names = annals.names.keepers.map(keeper => "{keeper.name.cut(' ').0}") + annals.names.houses
+  var names = rulers(annals)
   if annals.text.cut_text(", aged six,") is (before, some(_)) {
     names.push(before.cut_last(' ').1 else panic("the child has no name"))
   }
