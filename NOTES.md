@@ -13,7 +13,7 @@ None.
 7. The chronicle covers three centuries, and is short enough to read aloud: at most 2,000 words, with
    any names that are accepted. Should its uncut parts alone ever pass that, they're told whole.
 8. Every date, name, number, kinship and cause in the chronicle agrees with the record.
-9. No bird shares a name with a Keeper, a child or a house.
+9. No bird shares a name with a Keeper, a child or a house, and no Keeper or house with the child.
 10. Whenever the reckoning differs from the last word on the snow, it gives the true year of the change.
 11. Every egg is counted in exactly one hen's life and one cock's, under its true fate, so the lives
     add up to the reckoning.
@@ -70,7 +70,9 @@ None.
 - If the seed would give a bird the name from `--child`, ignoring case and any numeral, every bird of
   that name takes one stand-in and keeps its regnal number. Lives use the stand-in too, and `--life`
   finds the bird by it. No bird is renamed in a valley where no egg is spent on a child.
-- The child may share the name from `--child` with a Keeper or a house, and neither is renamed.
+- A Keeper or house gives way to the name from `--child` as to a hen's, with the same stand-ins, in the
+  chronicle and in lives. No stand-in is her name. In a valley with no child, her name counts for
+  nothing here, so a Keeper or house may have it, even as a stand-in.
 - A given name can't be blank or hold control characters. No two hens' can match apart from case.
 - `--out` replaces a file that's already there.
 

@@ -32,12 +32,13 @@ const men = "Osric Aldous Godfrey Hob Wystan Baldwin Odo Leofric Giles Ranulf Eg
 const surnames =
   "Thrupp Mudge Oakum Pellow Grice Quill Tarn Wimble Snell Furze Dimmock Clegg Yarrow"
 
-// These stand in for a person's name that a hen has, and are taken in order. A given name rules out
-// only one name of each kind, so six of each are enough.
-const spare_women = "Cecily Alys Ellen Margery Rohese Sabeth"
-const spare_men = "Hugh Anselm Piers Roger Walter Wulfric"
+// These stand in for a person's name that has been given, and are taken in order. A given name
+// rules out only one name of each kind, so seven are enough for six hens and the child. Six are
+// enough for her, since she needs one only if she wasn't given a name.
+const spare_women = "Cecily Alys Ellen Margery Rohese Sabeth Petronel"
+const spare_men = "Hugh Anselm Piers Roger Walter Wulfric Jocelyn"
 const spare_children = "Nan Bess Kit Moll Sukey Tilly"
-const spare_surnames = "Arkle Bunce Crake Dabney Gosse Hackett"
+const spare_surnames = "Arkle Bunce Crake Dabney Gosse Hackett Inchbald"
 
 pub data Person { name: Text, is_woman: Bool }
 
@@ -87,8 +88,13 @@ pub type Names {
 pub fn Names.new(history: History, seed: Int, given: [Text], child: Str? = none) -> Names {
   chosen = checked(given)
   chosen_child = child.map(name => checked_child(name))
-  reserved = Reserved { names: chosen }
+  var reserved = Reserved { names: chosen }
   if chosen_child is some(name) and reserved.has(name) { fail BadNames.shared_by_child }
+
+  // Nobody gives way to the child in a valley that has none.
+  has_child = history.book.storms.any(storm => storm.occasion == :child)
+  kept_for_child = if has_child { chosen_child } else { none }
+  if kept_for_child is some(name) { reserved.names.push(name) }
 
   var rng = random.stream(seed, 1)
   var female = Pool.new(women, edit rng), male = Pool.new(men, edit rng)
@@ -102,11 +108,6 @@ pub fn Names.new(history: History, seed: Int, given: [Text], child: Str? = none)
   }
 
   houses = name_houses(houses, reserved)
-
-  // Birds give up the child's name only if there's a child.
-  has_child = history.book.storms.any(storm => storm.occasion == :child)
-  kept_for_child = if has_child { chosen_child } else { none }
-
   Names {
     birds: name_birds(history.book, chosen, kept_for_child, edit rng),
     keepers: name_keepers(history, keepers, houses, reserved),
@@ -159,7 +160,7 @@ fn find_flaw(given: [Text]) -> Flaw? {
 
 fn tidied(name: Str) -> Text { unicode.words(name).join(" ") }
 
-// The names that the user gave to hens, which no person may have.
+// The names that the user gave, which no other person may have.
 type Reserved { names: List<Text> }
 
 fn Reserved.has(self, name: Str) -> Bool { @names.any(given => is_same_name(given, name)) }
@@ -185,7 +186,7 @@ fn is_numeral(word: Str) -> Bool {
 
 fn first_free(own: Str, spares: Str, is_free: fn(Str) -> Bool) -> Text {
   if is_free(own) { return own }
-  spares.words().first_where(is_free) else panic("there's a spare for each first hen")
+  spares.words().first_where(is_free) else panic("there's a spare for each given name")
 }
 
 fn name_houses(drawn: [Text], reserved: Reserved) -> List<Text> {
@@ -199,8 +200,8 @@ fn name_houses(drawn: [Text], reserved: Reserved) -> List<Text> {
   houses
 }
 
-// A Keeper is also spoken of as "Mildred Snell" and "Mildred the Tender", and a hen may have
-// either. Keepers of one name share its stand-in, and so keep their regnal numbers.
+// A Keeper is also spoken of as "Mildred Snell" and "Mildred the Tender", and either may have been
+// given. Keepers of one name share its stand-in, and so keep their regnal numbers.
 fn name_keepers(
   history: History,
   drawn: [Person],
