@@ -23,6 +23,21 @@ test "houses have different names, even when there are more houses than surnames
   audit(annals)
 }
 
+test "a house with no thunder is said to hoard what it had" {
+  (seed, remark) = each(
+    (12, "The Cleggs were a cautious house, and put all gale by on a high shelf, in case."),
+    (52, "The Snells saved string, candle ends and gale."),
+    (1791, "The Furzes held that hail was capital, and should never be spent. They had a shelf"),
+  )
+
+  expect says(Annals.new(seed).text, remark)
+}
+
+test "or nothing, if it had no rough weather at all" {
+  expect Annals.new(449).chapters.last()?.accession
+    == "Godfrey Yarrow was elected, being everyone's third choice."
+}
+
 fn audit(annals: Annals) {
   expect annals.chapters.size == annals.history.reigns.size
   for at, chapter in annals.chapters {
