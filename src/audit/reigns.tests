@@ -1,6 +1,7 @@
 // What the chronicle says of each Keeper.
 import /src/history { Reign }
 import /src/keeper { Temper }
+import /src/weather { Weather }
 import ./reader { Annals, Chapter, says, says_any }
 
 test "each chapter tells its reign as the record has it" (seed: Int) { audit(Annals.new(seed)) }
@@ -38,6 +39,12 @@ test "or nothing, if it had no rough weather at all" {
     == "Godfrey Yarrow was elected, being everyone's third choice."
 }
 
+// One house had thunder only under an heir, one only in its first year and one only in its last.
+// Then come one that just missed its predecessor's rough weather, and two its successor's.
+test "a hoard counts all of the house's years, and no others" {
+  audit(Annals.new(each(182, 69, 129, 72, 117, 168)))
+}
+
 fn audit(annals: Annals) {
   expect annals.chapters.size == annals.history.reigns.size
   for at, chapter in annals.chapters {
@@ -47,6 +54,7 @@ fn audit(annals: Annals) {
 
     audit_heading(annals, at, chapter.heading)
     audit_accession(annals, at, chapter.accession)
+    audit_hoard(annals, at, chapter.accession)
     audit_ending(annals, at, chapter.ending)
   }
 
@@ -112,7 +120,7 @@ fn is_earned(annals: Annals, reign: Reign, epithet: Str) -> Bool {
 }
 
 table signs_of(temper: Temper) -> List<Text> {
-  :cautious => ["thunder"]
+  :cautious => ["cautious house", "was capital", "shelf put up", "candle ends"]
   :curious  => ["introduce them", "people of ideas", "novelty"]
   :lavish   => ["cracking of another", "vulgar", "spent weather"]
   :fond     => ["speckled", "affection"]
@@ -144,6 +152,29 @@ fn audit_accession(annals: Annals, at: Int, text: Str) {
   }
 
   expect not says(text, if keeper.is_woman { " he" } else { " she" })
+}
+
+// The first three cautious houses have a remark each, on coming to office, if they had a hoard.
+fn audit_hoard(annals: Annals, at: Int, text: Str) {
+  reigns = annals.history.reigns
+  house = reigns.filter(reign => reign.house == reigns[at].house)
+  cautious = Set.of(reigns[..at].filter(one => one.temper == :cautious).map(one => one.house))
+  has_turn = reigns[at] == house[0] and house[0].temper == :cautious and cautious.size < 3
+  rough: List<Weather> = [:thunder, :gale, :hail]
+  had = rough.filter(kind => stock(annals, kind, house[0].first, house[house.size - 1].last) > 0)
+  hoard = if has_turn { had.first_items(1) } else { had.first_items(0) }
+  expect Weather.all.filter(weather => says(text, " {weather.noun}")) == hoard
+  expect says_any(text, signs_of(:cautious)) == not hoard.is_empty()
+}
+
+// How many eggs of a weather were laid by the last of these years, less those spent before the
+// first.
+fn stock(annals: Annals, weather: Weather, first: Int, last: Int) -> Int {
+  book = annals.history.book
+  hatched = book.birds.filter(bird => bird.born < first).filter_map(bird => bird.egg)
+  book.eggs.count(egg => egg.weather == weather and egg.laid <= last)
+    - book.storms.count(storm => storm.weather == weather and storm.year < first)
+    - hatched.count(egg => book.eggs[egg].weather == weather)
 }
 
 fn audit_ending(annals: Annals, at: Int, text: Str) {
