@@ -22,6 +22,7 @@ None.
 13. The child has the same name wherever the chronicle names her. If one was accepted from `--child`,
     it's that one.
 14. Once the last snow egg is cracked, no later entry tells of another until a hen has laid one.
+15. A house is said to hoard only weather that it had.
 
 ## Other rules
 - The program makes only text, and no pictures or sound.
@@ -42,6 +43,9 @@ None.
 - A want of rain or warmth is blamed first on an egg that missed the fields, then on one that was
   hatched instead, if none like it was left on the shelf. "All depended" on the former only if it
   alone would have prevented the famine.
+- The remark on a cautious house names the first of thunder, gale and hail of which an egg was on the
+  shelf at any time under any of its Keepers, even one that was laid and spent in the same year. If
+  there was none, the whole remark is left out, and its wording isn't passed to a later house.
 - Where a stray storm went is told once. If it's then blamed for a famine, that entry says only that
   it came too late, left the valley or stayed indoors.
 - When flood and rough weather come together, the flood is blamed only if it would have ruined the

@@ -213,13 +213,30 @@ pub fn Register.shelved(self, is_wanted: fn(Egg) -> Bool) -> List<EggId> {
 
 // Whether an egg of this weather was waiting on the shelf when that year ended.
 pub fn Register.had_left(self, weather: Weather, year: Int) -> Bool {
-  @eggs.any(
-    egg => egg.weather == weather and egg.laid <= year and match egg.fate {
-      :shelved => true
-      :cracked(storm) => @storms[storm].year > year
-      :hatched(bird) => @birds[bird].born > year
-    }
-  )
+  @eggs.any(egg => egg.weather == weather and egg.laid <= year and @outlasted(egg, year))
+}
+
+// Whether one was on the shelf at any time in these years, however briefly.
+pub fn Register.had_during(self, weather: Weather, first: Int, last: Int) -> Bool {
+  claim result == any at, egg in @eggs {
+    egg.weather == weather
+      and egg.laid <= last
+      and (every storm in @storms { Int(storm.egg) != at or storm.year >= first })
+      and every bird in @birds {
+        if bird.egg is some(id) and Int(id) == at { bird.born >= first }
+      }
+  }
+
+  @eggs.any(egg => egg.weather == weather and egg.laid <= last and @outlasted(egg, first - 1))
+}
+
+// Whether an egg was still unspent when that year ended.
+fn Register.outlasted(self, egg: Egg, year: Int) -> Bool {
+  match egg.fate {
+    :shelved => true
+    :cracked(storm) => @storms[storm].year > year
+    :hatched(bird) => @birds[bird].born > year
+  }
 }
 
 pub fn Register.storms_in(self, year: Int) -> List<Storm> {

@@ -39,6 +39,15 @@ test "or nothing, if it had no rough weather at all" {
     == "Godfrey Yarrow was elected, being everyone's third choice."
 }
 
+test "a later house keeps its wording when an earlier one's remark is left out" {
+  (seed, omitted, remark) = each(
+    (2382, "The Wimbles", "The Mudges held that thunder was capital"),
+    (2677, "The Snells", "The Mudges saved string, candle ends and hail."),
+  )
+
+  expect not says(Annals.saying(seed, remark).text, omitted)
+}
+
 // One house had thunder only under an heir, one only in its first year and one only in its last.
 // Then come one that just missed its predecessor's rough weather, and two its successor's.
 test "a hoard counts all of the house's years, and no others" {

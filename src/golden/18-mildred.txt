@@ -155,7 +155,7 @@ was no heir.
                          Keeper from 123 to 131
 
 The elders chose Bertha Furze, who was out of the room. The Furzes were
-a cautious house, and put all thunder by on a high shelf, in case.
+a cautious house, and put all gale by on a high shelf, in case.
 
 In 131 the high shelf held ten eggs of gale and nine of hail. It was
 resolved to nail a warning to it. All went off together. The barley was

@@ -1,7 +1,8 @@
 // How each Keeper is styled, comes to office and leaves it.
 import /src/epithets
-import /src/keeper { Temper }
+import /src/history { History, Reign }
 import /src/page { Block }
+import /src/weather { Weather }
 import ./story { Story, neighbours }
 import ./voice { Voice }
 
@@ -57,16 +58,30 @@ pub fn accession(story: Story, at: Int, edit voice: Voice) -> Text {
     ])
   }
 
-  "{arrival} {character(reign.temper, "The {house}s", edit voice)}"
+  "{arrival} {character(story.history, reign, "The {house}s", edit voice)}"
 }
 
-fn character(temper: Temper, family: Str, edit voice: Voice) -> Text {
-  voice.remark(temper.name, match temper {
-    :cautious => [
-      "{family} were a cautious house, and put all thunder by on a high shelf, in case.",
-      "{family} held that thunder was capital, and should never be spent. They had a shelf put up.",
-      "{family} saved string, candle ends and thunder.",
-    ]
+const hoardable: List<Weather> = [:thunder, :gale, :hail]
+
+// The first of those that was on the shelf under any Keeper of this house.
+fn hoard(history: History, house: Int) -> Weather? {
+  hoardable.first_where(weather => history.reigns.any(reign => {
+    reign.house == house and history.book.had_during(weather, reign.first, reign.last)
+  }))
+}
+
+fn character(history: History, reign: Reign, family: Str, edit voice: Voice) -> Text {
+  voice.remark(reign.temper.name, match reign.temper {
+    :cautious => if hoard(history, reign.house)?.noun is some(kept) {
+      [
+        "{family} were a cautious house, and put all {kept} by on a high shelf, in case.",
+        "{family} held that {kept} was capital, and should never be spent. They had a shelf put up.",
+        "{family} saved string, candle ends and {kept}.",
+      ]
+    } else {
+      // Saying nothing still uses up a wording, so that it doesn't alter what's said of the others.
+      ["", "", ""]
+    }
     :curious => [
       "{family} could not see two kinds of weather without wishing to introduce them.",
       "{family} were people of ideas, from which the valley has not yet recovered.",
