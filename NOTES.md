@@ -77,6 +77,8 @@ None.
 - A Keeper or house gives way to the name from `--child` as to a hen's, with the same stand-ins, in the
   chronicle and in lives. No stand-in is her name. In a valley with no child, her name counts for
   nothing here, so a Keeper or house may have it, even as a stand-in.
+- Two names clash if they match without their numerals, or if they match whole, both apart from case.
+  The two tests aren't combined: MEI LI clashes with Mei and with Mei Li, but not with Mei Li II.
 - A given name can't be blank or hold control characters. No two hens' can match apart from case.
 - `--out` replaces a file that's already there.
 
