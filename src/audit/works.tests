@@ -55,6 +55,14 @@ test "a famine is blamed on one hen, even if two had a part in it" {
   audit(valley)
 }
 
+test "a hen didn't bring down a Keeper who merely died in the year of her famine" {
+  valley =
+    Valley.saying(47, "Her breed is the Bishop's Ribbon. She is blamed for the famine of 145.")
+  expect says(valley.annals.text, "Hawise died in 145")
+  expect not valley.lives.any(life => says(life.works, "Hawise"))
+  audit(valley)
+}
+
 fn audit(valley: Valley) {
   fates = fates_of_eggs(valley.annals)
   births = valley.annals.entries().filter(entry => entry.kind() == :birth)
