@@ -238,3 +238,76 @@ test "an heiress is found though her numeral takes her past the limits on given 
 
     """
 }
+
+test "a Keeper takes the last stand-in when the hens and the child have all the others" {
+  given: List<Text> = ["Mildred", "Cecily", "Alys", "Ellen", "Margery", "Rohese"]
+  expect write(18, given, ["Mildred"], "Sabeth") == """
+                                  THE LIFE OF
+                                    Mildred
+
+    Mildred was there in the beginning.
+
+    She laid fifty-two eggs of drizzle: forty cracked for the fields, two
+    cracked for ceremony and ten hatched.
+
+    She died in 87, under Petronel. From her came Mildred II in 6, Rodney in
+    10, Queenie in 11, Doris in 58, Marjorie in 59, Muriel in 66, Zenobia in
+    81, Nesta in 82, Enid in 84 and Olive in 86. Her strain lives on in
+    Gladys II, Gertrude II, Ida II and Lettice II. I have her portrait.
+
+    """
+}
+
+test "a bird keeps a name that a first hen has only with a numeral" {
+  expect write(1, ["Peg II"], ["Peg III", "Peg"]) == """
+                                  THE LIFE OF
+                                    Peg III
+
+    Peg III was hatched in 6, under Griselda, from an egg laid in 6. Her
+    drizzle came from her mother, Peg II. Her drizzle came from her father,
+    Clovis, who had it from Peg II.
+
+    She laid eight eggs of drizzle: eight cracked for the fields.
+
+    She died in 55, under Edith. I have her portrait.
+
+
+                                  THE LIFE OF
+                                      Peg
+
+    Peg was hatched in 130, under Ranulf, from an egg laid in 128. Her sun
+    came from her mother, Beryl II, who had it from Rodney, who had it from
+    Berengaria, who had it from Tabitha. Her snow came from her father,
+    Norman, who had it from Agnes III, who had it from Agnes II, who had it
+    from Agnes.
+
+    She laid thirty-two eggs of sunshine: twenty-seven cracked for the
+    fields and five hatched. She is blamed for the famine of 166. She
+    brought down Wystan.
+
+    She died in 181, under Baldwin. From her came Lettice in 160, Bunty in
+    163, Gertrude in 164, Edna in 179 and Clothilde in 180. Her strain lives
+    on in Zenobia II, Philippa II and Lettice II. I note the speckles, and
+    say no more.
+
+    """
+}
+
+test "a Keeper keeps the child's name in a valley that has no child" {
+  expect write(501, [], ["Doris"], "Giles") == """
+                                  THE LIFE OF
+                                     Doris
+
+    Doris was there in the beginning.
+
+    She laid forty-eight eggs of drizzle: forty-one cracked for the fields,
+    two cracked for ceremony and five hatched. She is blamed for the famine
+    of 7.
+
+    She died in 79, under Giles. From her came Doris II in 3, Horace in 54,
+    Myrtle in 56, Thomasina in 59 and Bunty posthumously in 80. Her strain
+    lives on in Xerxes, Hester II, Dorcas II, Eudoxia II, Gladys II, Zenobia
+    II, Gertrude II and Tabitha II. I have her portrait.
+
+    """
+}

@@ -129,9 +129,13 @@ test "the reckoning accounts for every egg" (seed: Int) {
 }
 
 const mildreds_annals: [u8] = embed "golden/18-mildred.txt"
+const annals_with_no_hoard: [u8] = embed "golden/2382.txt"
+const annals_with_crowded_loss: [u8] = embed "golden/1366.txt"
 
 test "a chronicle is word for word what its owner was shown" {
   expect write(18, ["Mildred"]) == mildreds_annals.utf8_lossy()
+  expect write(2382, []) == annals_with_no_hoard.utf8_lossy()
+  expect write(1366, []) == annals_with_crowded_loss.utf8_lossy()
 }
 
 test "the child's name replaces the seed's wherever she's named, and changes nothing else" (

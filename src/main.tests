@@ -23,8 +23,27 @@ test "says what's wrong, and prints no chronicle" with scenarios {
       stderr: "annals: no two of the first hens can have the same name\n",
     }
 
-    expect run_command("1 --out missing/annals.txt")
-      is CommandResult { exit_code: 1, stdout: "", .. }
+    expect run_command("1 Mabel Dot Gusty Boudicca Mildew Blanche Peg") == CommandResult {
+      exit_code: 2,
+      stderr: "annals: the valley begins with six hens, so give at most six names\n",
+    }
+
+    expect run_command("1 'MEI LI' --child 'Mei Li'") == CommandResult {
+      exit_code: 2,
+      stderr: "annals: the child's name can't be one that's given to a hen\n",
+    }
+  })
+}
+
+test "names the file that it can't save, and prints no chronicle" with scenarios {
+  arguments = each("1", "-7 Mabel")
+  with_tool(() => {
+    expect run_command("{arguments} --out missing/annals.txt") == CommandResult {
+      exit_code: 1,
+      stderr: "annals: \"missing/annals.txt\": no such file or folder\n",
+    }
+
+    expect read_file("missing/annals.txt") is none
   })
 }
 
