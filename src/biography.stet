@@ -7,14 +7,12 @@ import ./telling/story { Story }
 
 pub data UnknownBirds { names: List<Text> }
 
-pub fn write(seed: Int, hen_names: [Text], wanted: [Text], child_name: Str? = none) -> Text
-    uses nothing {
-  story = Story.new(seed, hen_names, child_name)
+pub fn write(story: Story, wanted: [Text]) -> Text uses nothing {
   unknown = wanted.filter(name => story.names.find_bird(name) is none)
   if not unknown.is_empty() { fail UnknownBirds { names: unknown } }
 
   birds = wanted.filter_map(name => story.names.find_bird(name))
-  new_breeds = breeds.all(story, seed)
+  new_breeds = breeds.all(story)
   culprits = blame.culprits(story.history)
   page.render(birds.flat_map(bird => life.tell(story, new_breeds, culprits, bird)))
 }

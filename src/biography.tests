@@ -9,24 +9,25 @@ test "a name is found whatever its case and its spaces" {
     ("hannibal", "Hannibal"),
   )
 
-  expect write(1, hens, [typed]).lines()[..2].map(line => line.trim()) == ["THE LIFE OF", name]
+  expect write(Story.new(1, hens), [typed]).lines()[..2].map(line => line.trim())
+    == ["THE LIFE OF", name]
 }
 
 // Griselda is a Keeper's name.
 test "nothing less than a bird's whole name is found" {
   name = each("", " ", "Mab", "Meg", "OldMeg", "Zoe", "Mabel I", "Mabel XX", "Griselda")
-  expect write(1, hens, ["Mabel", name]) fails UnknownBirds { names: [_] }
+  expect write(Story.new(1, hens), ["Mabel", name]) fails UnknownBirds { names: [_] }
 }
 
 test "lives come in the order asked, two blank lines apart" {
-  (mabel, peg) = (write(1, hens, ["Mabel"]), write(1, hens, ["Peg"]))
-  expect write(1, hens, ["Peg", "Mabel", "peg"]) == "{peg}\n\n{mabel}\n\n{peg}"
+  (mabel, peg) = (write(Story.new(1, hens), ["Mabel"]), write(Story.new(1, hens), ["Peg"]))
+  expect write(Story.new(1, hens), ["Peg", "Mabel", "peg"]) == "{peg}\n\n{mabel}\n\n{peg}"
 }
 
 const six_hens: List<Text> = ["Mabel", "Dot", "Gusty", "Boudicca", "Mildew", "Blanche"]
 
 test "two first hens, one with chicks after her death" {
-  expect write(1, six_hens, ["Blanche", "Mabel"]) == """
+  expect write(Story.new(1, six_hens), ["Blanche", "Mabel"]) == """
                                   THE LIFE OF
                                     Blanche
 
@@ -57,7 +58,7 @@ test "two first hens, one with chicks after her death" {
 }
 
 test "a hen who had the same strain from both parents" {
-  expect write(1, six_hens, [" boudicca   iv "]) == """
+  expect write(Story.new(1, six_hens), [" boudicca   iv "]) == """
                                   THE LIFE OF
                                   Boudicca IV
 
@@ -76,7 +77,7 @@ test "a hen who had the same strain from both parents" {
 }
 
 test "a hen who brought down a Keeper, and the first cock" {
-  expect write(1, six_hens, ["Peg", "Hannibal"]) == """
+  expect write(Story.new(1, six_hens), ["Peg", "Hannibal"]) == """
                                   THE LIFE OF
                                       Peg
 
@@ -116,7 +117,7 @@ test "a hen who brought down a Keeper, and the first cock" {
 }
 
 test "a hen who founded a breed, broke its promise and caused three famines" {
-  expect write(195, [], ["Rhoda"]) == """
+  expect write(Story.new(195), ["Rhoda"]) == """
                                   THE LIFE OF
                                      Rhoda
 
@@ -137,7 +138,7 @@ test "a hen who founded a breed, broke its promise and caused three famines" {
 }
 
 test "the living, and those with one egg or none" {
-  expect write(3, [], ["Philippa II", "Zenobia", "Norman II"]) == """
+  expect write(Story.new(3), ["Philippa II", "Zenobia", "Norman II"]) == """
                                   THE LIFE OF
                                   Philippa II
 
@@ -185,7 +186,7 @@ test "the living, and those with one egg or none" {
 }
 
 test "a Keeper's stand-in, and a promise that was broken after the hen's death" {
-  expect write(18, ["Mildred"], ["Mildred", "Agnes"]) == """
+  expect write(Story.new(18, ["Mildred"]), ["Mildred", "Agnes"]) == """
                                   THE LIFE OF
                                     Mildred
 
@@ -222,7 +223,7 @@ test "a Keeper's stand-in, and a promise that was broken after the hen's death" 
 
 test "an heiress is found though her numeral takes her past the limits on given names" {
   name = "Her Most Serene Highness Wilhelmina Featherstonehaugh-Smythe"
-  expect write(3, [name], ["{name} II"]) == """
+  expect write(Story.new(3, [name]), ["{name} II"]) == """
                                   THE LIFE OF
         Her Most Serene Highness Wilhelmina Featherstonehaugh-Smythe II
 
@@ -241,7 +242,7 @@ test "an heiress is found though her numeral takes her past the limits on given 
 
 test "a Keeper takes the last stand-in when the hens and the child have all the others" {
   given: List<Text> = ["Mildred", "Cecily", "Alys", "Ellen", "Margery", "Rohese"]
-  expect write(18, given, ["Mildred"], "Sabeth") == """
+  expect write(Story.new(18, given, "Sabeth"), ["Mildred"]) == """
                                   THE LIFE OF
                                     Mildred
 
@@ -259,7 +260,7 @@ test "a Keeper takes the last stand-in when the hens and the child have all the 
 }
 
 test "a bird keeps a name that a first hen has only with a numeral" {
-  expect write(1, ["Peg II"], ["Peg III", "Peg"]) == """
+  expect write(Story.new(1, ["Peg II"]), ["Peg III", "Peg"]) == """
                                   THE LIFE OF
                                     Peg III
 
@@ -294,7 +295,7 @@ test "a bird keeps a name that a first hen has only with a numeral" {
 }
 
 test "a Keeper keeps the child's name in a valley that has no child" {
-  expect write(501, [], ["Doris"], "Giles") == """
+  expect write(Story.new(501, [], "Giles"), ["Doris"]) == """
                                   THE LIFE OF
                                      Doris
 

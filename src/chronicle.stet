@@ -14,43 +14,34 @@ import ./telling/voice { Voice }
 // About thirteen minutes, read aloud.
 const word_budget = 2000
 
-pub fn write(
-  seed: Int,
-  hen_names: [Text],
-  budget: Int = word_budget,
-  child_name: Str? = none,
-) -> Text uses nothing {
-  story = Story.new(seed, hen_names, child_name)
-  var voice = Voice.new(seed)
+pub fn write(story: Story) -> Text uses nothing { write_within(story, word_budget) }
+
+// Only tests choose another budget, to see what's kept in a tight one or what's cut from the usual.
+pub fn write_within(story: Story, budget: Int) -> Text uses nothing {
+  var voice = Voice.new(story.seed)
 
   // Breeds come first, so that they have the titles that `breeds.all` gives them in a life.
   // Calamities come last, since they may blame a storm that another passage has described.
-  passages = breeds.passages(story, seed, edit voice)
+  passages = breeds.passages(story, edit voice)
     + snow.passages(story, edit voice)
     + anecdotes.passages(story)
     + calamities.passages(story, edit voice)
 
   // Whether the reckoning dates a turn of the snow depends on which passages are printed, so that
   // sentence can't be measured beforehand. If it doesn't fit, the editor has to try again.
-  var room = budget - page.word_count(assemble(story, seed, [], none, voice))
+  var room = budget - page.word_count(assemble(story, [], none, voice))
   loop {
     printed = editor.abridge(passages, room)
-    blocks = assemble(story, seed, printed, snow.untold_turn(story, printed), copy voice)
+    blocks = assemble(story, printed, snow.untold_turn(story, printed), copy voice)
     if page.word_count(blocks) <= budget or room <= 0 { return page.render(blocks) }
     room -= 1
   }
 }
 
 // This has its own copy of the voice, so that the frame is worded as it was when it was measured.
-fn assemble(
-  story: Story,
-  seed: Int,
-  passages: [Passage],
-  snow_turn: Text?,
-  take voice: Voice,
-) -> List<Block> {
+fn assemble(story: Story, passages: [Passage], snow_turn: Text?, take voice: Voice) -> List<Block> {
   in_order = snow.with_losses_delayed(story.history.book, passages.sorted_by(entry => entry.year))
-  var blocks = frame.prologue(story, seed, edit voice)
+  var blocks = frame.prologue(story, edit voice)
   for at, heading in reigns.headings(story) {
     blocks.push(heading)
     blocks.push(:paragraph(reigns.accession(story, at, edit voice)))

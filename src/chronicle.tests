@@ -7,7 +7,7 @@ import ./words
 
 test "each new breed has one notice, and no other breed has any" (seed: Int) {
   birds = History.new(seed).book.birds
-  text = write(seed, [])
+  text = write(Story.new(seed))
   for weather in Weather.all {
     is_new = birds.first_where(bird => bird.lays(weather)) is some(first) and first.born > 0
     expect text.count("|  Lays {weather.noun}.") == if is_new { 1 } else { 0 }
@@ -16,7 +16,7 @@ test "each new breed has one notice, and no other breed has any" (seed: Int) {
 
 test "every reign and every overthrow is told" (seed: Int) {
   all_reigns = History.new(seed).reigns
-  text = flattened(write(seed, []))
+  text = flattened(write(Story.new(seed)))
   for reign in all_reigns {
     expect text.contains(
       if reign.first == reign.last {
@@ -30,7 +30,7 @@ test "every reign and every overthrow is told" (seed: Int) {
 }
 
 test "it's short enough to read aloud, and fits the page" (seed: Int) {
-  text = write(seed, [])
+  text = write(Story.new(seed))
   expect 800 <= flattened(text).words().count() <= 2000
   expect text.lines().all(line => line.size <= 72)
 }
@@ -40,10 +40,10 @@ type NameLength = Int where 1 <= it <= 8  // In words.
 test "names of any length are refused, or leave it short enough" (seed: Int, length: NameLength) {
   hens = "A B C D E F".words().map(letter => "{letter} ".repeat(length))
   if length > 6 {
-    expect write(seed, hens) fails FlawedName { bearer: :hen, flaw: :too_long }
+    expect Story.new(seed, hens) fails FlawedName { bearer: :hen, flaw: :too_long }
   } else {
-    expect flattened(write(seed, hens)).words().count() <= 2000
-    expect flattened(write(seed, hens, child_name: "G ".repeat(length))).words().count() <= 2000
+    expect flattened(write(Story.new(seed, hens))).words().count() <= 2000
+    expect flattened(write(Story.new(seed, hens, "G ".repeat(length)))).words().count() <= 2000
   }
 }
 
@@ -51,20 +51,20 @@ test "names of any length are refused, or leave it short enough" (seed: Int, len
 test "the longest names fit in the most crowded valleys" {
   hens = "A B C D E F".words().map(letter => "{letter} ".repeat(6))
   seed = each(12270, 2012150, 16776)
-  expect flattened(write(seed, hens)).words().count() <= 2000
-  expect flattened(write(seed, hens, child_name: "G ".repeat(6))).words().count() <= 2000
+  expect flattened(write(Story.new(seed, hens))).words().count() <= 2000
+  expect flattened(write(Story.new(seed, hens, "G ".repeat(6)))).words().count() <= 2000
 }
 
 // No known valley has 2,000 words that can't be cut, so a smaller budget stands in for one.
 test "the reigns, the notices and the snow are told whole, even past the budget" {
   (seed, budget) = (each(1, 12270), each(0, 700))
-  squeezed = write(seed, [], budget)
+  squeezed = write_within(Story.new(seed), budget)
   expect flattened(squeezed).words().count() > budget
 
   marks: List<Text> = [
     "Keeper from", "Keeper in", "Spoon", "TO USE:", "one snow egg left", "it snowed",
   ]
-  uncut = write(seed, [])
+  uncut = write(Story.new(seed))
     .split_text("\n\n")
     .map(block => flattened(block))
     .filter(block => marks.any(mark => block.contains(mark)))
@@ -80,14 +80,14 @@ test "the reigns, the notices and the snow are told whole, even past the budget"
 // too.
 test "the sentence that dates the snow's turn doesn't overrun the budget" {
   budget = each(840..=845)
-  text = flattened(write(1079, [], budget))
+  text = flattened(write_within(Story.new(1079), budget))
   expect text.words().count() <= budget
   expect text.contains("Snow came back into the flock") == text.contains("last snow egg was spent")
 }
 
 test "the hens' names change nothing but the names" (seed: Int) {
-  one = flattened(write(seed, ["Xanthe", "Zoë"]))
-  other = flattened(write(seed, ["Wilhelmina", "小雨"]))
+  one = flattened(write(Story.new(seed, ["Xanthe", "Zoë"])))
+  other = flattened(write(Story.new(seed, ["Wilhelmina", "小雨"])))
   expect one != other
   expect one.replace("Xanthe", "Wilhelmina").replace("Zoë", "小雨") == other
 }
@@ -99,7 +99,7 @@ test "naming the hens doesn't change which events are told" {
 }
 
 test "the jokes that are most in demand are told only once" (seed: Int) {
-  text = flattened(write(seed, []))
+  text = flattened(write(Story.new(seed)))
   for joke in [
     "best clothes",
     "door off the church",
@@ -116,14 +116,14 @@ test "the jokes that are most in demand are told only once" (seed: Int) {
 }
 
 // This was the least eventful of 20,000 valleys.
-expect 800 <= flattened(write(6954, [])).words().count() < 1000
+expect 800 <= flattened(write(Story.new(6954))).words().count() < 1000
 
 test "the reckoning accounts for every egg" (seed: Int) {
   eggs = History.new(seed).book.eggs
   cracked = words.number(eggs.count(egg => egg.fate is :cracked(_)))
   hatched = words.number(eggs.count(egg => egg.fate is :hatched(_)))
   waiting = words.counted(eggs.count(egg => egg.fate is :shelved), "egg")
-  text = flattened(write(seed, []))
+  text = flattened(write(Story.new(seed)))
   expect text.contains("there were laid {words.number(eggs.size)} eggs")
   expect text.contains("of which {cracked} were cracked and {hatched} hatched, leaving {waiting}")
 }
@@ -133,16 +133,16 @@ const annals_with_no_hoard: [u8] = embed "golden/2382.txt"
 const annals_with_crowded_loss: [u8] = embed "golden/1366.txt"
 
 test "a chronicle is word for word what its owner was shown" {
-  expect write(18, ["Mildred"]) == mildreds_annals.utf8_lossy()
-  expect write(2382, []) == annals_with_no_hoard.utf8_lossy()
-  expect write(1366, []) == annals_with_crowded_loss.utf8_lossy()
+  expect write(Story.new(18, ["Mildred"])) == mildreds_annals.utf8_lossy()
+  expect write(Story.new(2382)) == annals_with_no_hoard.utf8_lossy()
+  expect write(Story.new(1366)) == annals_with_crowded_loss.utf8_lossy()
 }
 
 test "the child's name replaces the seed's wherever she's named, and changes nothing else" (
   seed: Int,
 ) {
-  plain = flattened(write(seed, []))
-  named = flattened(write(seed, [], child_name: "Amelia"))
+  plain = flattened(write(Story.new(seed)))
+  named = flattened(write(Story.new(seed, [], "Amelia")))
   if plain.cut_text(", aged six,") is (before, some(_)) {
     own = before.cut_last(' ').1 else panic("the child has no name")
     expect named == plain.replace(" {own},", " Amelia,")

@@ -5,6 +5,7 @@ import system
 import ./biography { UnknownBirds }
 import ./chronicle
 import ./names { BadNames, FlawedName }
+import ./telling/story { Story }
 
 // Writes three centuries of a valley whose weather comes from eggs.
 data Options {
@@ -25,7 +26,7 @@ Options is cli.Cli {
 
 fn main() -> u8 {
   options = cli.read<Options>("annals") catch e { return cli.report(e) }
-  text = write(options.seed, options.hens, options.child, options.lives) catch e {
+  text = write(options) catch e {
     match e {
       BadNames(problem) => Log.line("annals: {problem.message}")
       FlawedName(name) => Log.line("annals: {name.bearer.noun}'s name {name.flaw.complaint}")
@@ -44,10 +45,11 @@ fn main() -> u8 {
   0
 }
 
-fn write(seed: Int, hens: [Text], child: Str?, lives: [Text]) -> Text {
-  if lives.is_empty() {
-    chronicle.write(seed, hens, child_name: child)
+fn write(options: Options) -> Text {
+  story = Story.new(options.seed, options.hens, options.child)
+  if options.lives.is_empty() {
+    chronicle.write(story)
   } else {
-    biography.write(seed, hens, lives, child)
+    biography.write(story, options.lives)
   }
 }

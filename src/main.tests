@@ -67,7 +67,8 @@ test "takes a name that's just within both limits" with scenarios {
 test "prints lives in place of the chronicle, or saves the same ones" with scenarios {
   with_tool(() => {
     printed = run_command("1 Mabel --life Peg --life mabel")
-    expect printed == CommandResult { stdout: biography.write(1, ["Mabel"], ["Peg", "Mabel"]) }
+    expect printed
+      == CommandResult { stdout: biography.write(Story.new(1, ["Mabel"]), ["Peg", "Mabel"]) }
     expect run_command("1 --life Peg Mabel --out lives.txt --life mabel") == CommandResult {}
     expect read_file("lives.txt") == printed.stdout
   })

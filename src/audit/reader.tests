@@ -6,6 +6,7 @@ import /src/chronicle
 import /src/history { History }
 import /src/names { Names }
 import /src/register { BirdId, Storm }
+import /src/telling/story { Story }
 
 // A dated paragraph, less its date, with the notice and the verdict on it that may follow.
 pub data Entry { year: Int, text: Text, notice: Text = "", verdict: Text = "" }
@@ -44,7 +45,7 @@ pub data Annals {
 
 pub fn Annals.new(seed: Int, hens: [Text] = [], child: Str? = none) -> Annals {
   history = History.new(seed)
-  printed = chronicle.write(seed, hens, child_name: child)
+  printed = chronicle.write(Story.new(seed, hens, child))
   sections = printed.split_text("\n\n\n")
   Annals {
     names: Names.new(history, seed, hens, child),
@@ -94,7 +95,7 @@ pub fn Valley.new(seed: Int, hens: [Text] = [], child: Str? = none) -> Valley {
   annals = Annals.new(seed, hens, child)
   names = List.filled_by(annals.history.book.birds.size, at => "{annals.bird(BirdId(at))}")
   var lives = List<Life>()
-  for at, section in biography.write(seed, hens, names, child).split_text("\n\n\n") {
+  for at, section in biography.write(Story.new(seed, hens, child), names).split_text("\n\n\n") {
     [heading, birth, works, posterity] = section.split_text("\n\n").map(block => flattened(block))
       else panic("the wrong number of paragraphs: {section}")
     expect heading == "THE LIFE OF {names[at]}"

@@ -18,18 +18,18 @@ pub data Breed {
 
 // Each new breed, with the title that it has in the chronicle. The titles are the voice's choice,
 // so this relies on the breeds being the first thing that the chronicle's voice tells.
-pub fn all(story: Story, seed: Int) -> List<Breed> {
-  var voice = Voice.new(seed)
-  announce(story, seed, edit voice)
+pub fn all(story: Story) -> List<Breed> {
+  var voice = Voice.new(story.seed)
+  announce(story, edit voice)
 }
 
-pub fn passages(story: Story, seed: Int, edit voice: Voice) -> List<Passage> {
-  announce(story, seed, edit voice).flat_map(breed => breed.passages)
+pub fn passages(story: Story, edit voice: Voice) -> List<Passage> {
+  announce(story, edit voice).flat_map(breed => breed.passages)
 }
 
-fn announce(story: Story, seed: Int, edit voice: Voice) -> List<Breed> {
+fn announce(story: Story, edit voice: Voice) -> List<Breed> {
   book = story.history.book
-  var rng = random.stream(seed, 3), seen = Set<Weather>(), breeds = List<Breed>()
+  var rng = random.stream(story.seed, 3), seen = Set<Weather>(), breeds = List<Breed>()
   var promised = List<Promise>()
   for id: BirdId, hen in book.birds {
     weather = hen.traits.weather()

@@ -3,7 +3,7 @@ import /src/page
 test "a notice is contradicted only by a storm of its own breed, in a later year" (seed: Int) {
   told = Story.new(seed, [])
   var speaker = Voice.new(seed)
-  all = passages(told, seed, edit speaker)
+  all = passages(told, edit speaker)
   for verdict in all.filter(entry => entry.text.contains("says the notice")) {
     promise = Promise.all.first_where(one => verdict.text.contains("\"{one.word},\""))
       else panic("no promise")
@@ -27,7 +27,7 @@ test "promises are often disproved, but not always" {
   all = List
     .filled_by(30, seed => {
       var speaker = Voice.new(seed)
-      passages(Story.new(seed, []), seed, edit speaker)
+      passages(Story.new(seed, []), edit speaker)
     })
     .join([])
 

@@ -8,7 +8,7 @@ import ./snow
 import ./story { Story, neighbours }
 import ./voice { Voice }
 
-pub fn prologue(story: Story, seed: Int, edit voice: Voice) -> List<Block> {
+pub fn prologue(story: Story, edit voice: Voice) -> List<Block> {
   valley = voice.phrase("valley", [
     "Ombersley Bottom",
     "Great Clutching",
@@ -31,7 +31,10 @@ pub fn prologue(story: Story, seed: Int, edit voice: Voice) -> List<Block> {
   ])
 
   [
-    :heading(["ANNALS OF THE WEATHER HENS", "Three centuries, faithfully raised from seed {seed}"]),
+    :heading([
+      "ANNALS OF THE WEATHER HENS",
+      "Three centuries, faithfully raised from seed {story.seed}",
+    ]),
     :paragraph(
       "{sky} All our weather comes out of eggs. An egg may be cracked for what is in it, or "
         + "hatched in hope of a hen who lays more; it cannot be both, and each year the Keeper "

@@ -8,11 +8,12 @@ import /src/words
 // The next village, which gets its weather from the sky and the blame for most things.
 pub const neighbours = "Nether Sopping"
 
-pub data Story { history: History, names: Names }
+pub data Story { seed: Int, history: History, names: Names }
 
-pub fn Story.new(seed: Int, hen_names: [Text], child_name: Str? = none) -> Story {
+// All that the user chooses about a valley comes in here. It fails if a name is refused.
+pub fn Story.new(seed: Int, hens: [Text] = [], child: Str? = none) -> Story uses nothing {
   played = History.new(seed)
-  Story { names: Names.new(played, seed, hen_names, child_name), history: played }
+  Story { seed, names: Names.new(played, seed, hens, child), history: played }
 }
 
 pub fn Story.bird(self, id: BirdId) -> Str { @names.bird(id) }
