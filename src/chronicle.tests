@@ -1,7 +1,6 @@
 // These tests read the finished text, and check it against the history.
 import ./audit/reader { Annals, flattened }
 import ./history { History }
-import ./names { FlawedName }
 import ./weather { Weather }
 import ./words
 
@@ -40,7 +39,7 @@ type NameLength = Int where 1 <= it <= 8  // In words.
 test "names of any length are refused, or leave it short enough" (seed: Int, length: NameLength) {
   hens = "A B C D E F".words().map(letter => "{letter} ".repeat(length))
   if length > 6 {
-    expect Story.new(seed, hens) fails FlawedName { bearer: :hen, flaw: :too_long }
+    expect Story.new(seed, hens) fails :flawed(:hen, :too_long)
   } else {
     expect flattened(write(Story.new(seed, hens))).words().count() <= 2000
     expect flattened(write(Story.new(seed, hens, "G ".repeat(length)))).words().count() <= 2000

@@ -4,7 +4,7 @@ import io
 import system
 import ./biography { UnknownBirds }
 import ./chronicle
-import ./names { BadNames, FlawedName }
+import ./names/given { Refusal }
 import ./telling/story { Story }
 
 // Writes three centuries of a valley whose weather comes from eggs.
@@ -28,8 +28,7 @@ fn main() -> u8 {
   options = cli.read<Options>("annals") catch e { return cli.report(e) }
   text = write(options) catch e {
     match e {
-      BadNames(problem) => Log.line("annals: {problem.message}")
-      FlawedName(name) => Log.line("annals: {name.bearer.noun}'s name {name.flaw.complaint}")
+      Refusal(refusal) => Log.line("annals: {refusal.message()}")
       UnknownBirds(unknown) => for name in unknown.names {
         Log.line(system.unquoted_line("annals: no bird is called \"{name}\""))
       }

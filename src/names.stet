@@ -1,10 +1,10 @@
 // Names for the birds and the people. They're given after the history is played, and can't alter
 // it.
 import random
-import unicode
 import ./epithets
-import ./flock
 import ./history { History }
+import ./names/given { Given }
+import ./names/likeness
 import ./register { BirdId, Register }
 import ./words
 
@@ -46,55 +46,17 @@ pub fn Person.they(self) -> Str {
   if @is_woman { "she" } else { "he" }
 }
 
-pub fn Person.them(self) -> Str {
-  if @is_woman { "her" } else { "him" }
-}
-
-pub fn Person.their(self) -> Str {
-  if @is_woman { "her" } else { "his" }
-}
-
-const max_name_words = 6
-const max_name_characters = 60
-
-pub table BadNames | message: LogLine {
-  too_many         | "the valley begins with six hens, so give at most six names"
-  repeated         | "no two of the first hens can have the same name"
-  shared_by_child  | "the child's name can't be one that's given to a hen"
-}
-
-pub table Bearer | noun: LogLine {
-  hen            | "a hen"
-  child          | "the child"
-}
-
-pub table Flaw | complaint: LogLine {
-  blank        | "can't be blank"
-  unprintable  | "can't have control characters in it"
-  too_long     | "is too long: give at most six words and 60 characters"
-}
-
-pub data FlawedName { bearer: Bearer, flaw: Flaw }
-
 pub type Names {
   birds: List<Text>,
-  reserved: Reserved,
-  chosen_child: Text?,
+  given: Given,
   pub readonly keepers: List<Person>,  // One for each reign.
   pub readonly houses: List<Text>,
 }
 
-// `given` names the first hens, in the order of `flock.first_hens`.
-pub fn Names.new(history: History, seed: Int, given: [Text], child: Str? = none) -> Names {
-  chosen = checked(given)
-  chosen_child = child.map(name => checked_child(name))
-  var reserved = Reserved { names: chosen }
-  if chosen_child is some(name) and reserved.has(name) { fail BadNames.shared_by_child }
-
+pub fn Names.new(history: History, seed: Int, asked: Given) -> Names {
   // Nobody gives way to the child in a valley that has none.
   has_child = history.book.storms.any(storm => storm.occasion == :child)
-  kept_for_child = if has_child { chosen_child } else { none }
-  if kept_for_child is some(name) { reserved.names.push(name) }
+  given = if has_child { asked } else { asked.without_child() }
 
   var rng = random.stream(seed, 1)
   var female = Pool.new(women, edit rng), male = Pool.new(men, edit rng)
@@ -107,13 +69,12 @@ pub fn Names.new(history: History, seed: Int, given: [Text], child: Str? = none)
     if reign.house == houses.size { houses.push(surname(edit families)) }
   }
 
-  houses = name_houses(houses, reserved)
+  houses = name_houses(houses, given)
   Names {
-    birds: name_birds(history.book, chosen, kept_for_child, edit rng),
-    keepers: name_keepers(history, keepers, houses, reserved),
+    birds: name_birds(history.book, given.hens, given.child, edit rng),
+    keepers: name_keepers(history, keepers, houses, given),
     houses,
-    reserved,
-    chosen_child,
+    given,
   }
 }
 
@@ -121,67 +82,13 @@ pub fn Names.bird(self, id: BirdId) -> Str { @birds[Int(id)] }
 
 // The limits on given names don't apply, since a numeral can take an heiress past them.
 pub fn Names.find_bird(self, name: Str) -> BirdId? {
-  key = unicode.name_key(tidied(name))
-  BirdId(try @birds.find_where(bird => unicode.name_key(bird) == key))
+  key = likeness.key(likeness.tidied(name))
+  BirdId(try @birds.find_where(bird => likeness.key(bird) == key))
 }
 
 // What to call the child whom the seed would call `own`.
 pub fn Names.child(self, own: Str) -> Text {
-  @chosen_child else first_free(own, spare_children, name => not @reserved.has(name))
-}
-
-fn checked(given: [Text]) -> List<Text> {
-  if given.size > flock.first_hens.size { fail BadNames.too_many }
-  if find_flaw(given) is some(flaw) { fail FlawedName { bearer: :hen, flaw } }
-
-  tidy = given.map(name => tidied(name))
-  keys = tidy.map(name => unicode.name_key(name))
-  if Set.of(keys).size < keys.size { fail BadNames.repeated }
-  tidy
-}
-
-fn checked_child(given: Str) -> Text {
-  if find_flaw(["{given}"]) is some(flaw) { fail FlawedName { bearer: :child, flaw } }
-  tidied(given)
-}
-
-fn find_flaw(given: [Text]) -> Flaw? {
-  if given.any(name => name.char_list().any(c => c.is_unsafe_to_print())) { return :unprintable }
-
-  tidy = given.map(name => tidied(name))
-  if tidy.any(
-    name => name.words().count() > max_name_words or name.char_count() > max_name_characters
-  ) {
-    return :too_long
-  }
-
-  if tidy.any(name => unicode.name_key(name).is_blank()) { :blank } else { none }
-}
-
-fn tidied(name: Str) -> Text { unicode.words(name).join(" ") }
-
-// The names that the user gave, which no other person may have.
-type Reserved { names: List<Text> }
-
-fn Reserved.has(self, name: Str) -> Bool { @names.any(given => is_same_name(given, name)) }
-
-// Case decides what's a numeral, so "MEI LI" and "Mei Li" match only when they're compared whole.
-fn is_same_name(one: Str, other: Str) -> Bool {
-  bare_key(one) == bare_key(other) or unicode.name_key(one) == unicode.name_key(other)
-}
-
-// What's left of a name without its case or its numerals.
-fn bare_key(name: Str) -> Text {
-  parts = name.words().list()
-  kept = parts[..1] + parts[1..].filter(word => not is_numeral(word))
-  unicode.name_key(kept.join(" "))
-}
-
-// "II", "ii" and "2" are numerals, but a word of mixed case, such as "Liv", is a name.
-fn is_numeral(word: Str) -> Bool {
-  capitals = word.upper_ascii()
-  if word != capitals and word != word.lower_ascii() { return false }
-  words.from_roman(capitals) is not none or word.bytes.all(byte => byte.is_digit())
+  @given.child else first_free(own, spare_children, name => not @given.clashes_with(name))
 }
 
 fn first_free(own: Str, spares: Str, is_free: fn(Str) -> Bool) -> Text {
@@ -189,11 +96,11 @@ fn first_free(own: Str, spares: Str, is_free: fn(Str) -> Bool) -> Text {
   spares.words().first_where(is_free) else panic("there's a spare for each given name")
 }
 
-fn name_houses(drawn: [Text], reserved: Reserved) -> List<Text> {
+fn name_houses(drawn: [Text], given: Given) -> List<Text> {
   var houses = List<Text>()
   for own in drawn {
     houses.push(
-      first_free(own, spare_surnames, name => not reserved.has(name) and not houses.has(name))
+      first_free(own, spare_surnames, name => not given.clashes_with(name) and not houses.has(name))
     )
   }
 
@@ -202,12 +109,7 @@ fn name_houses(drawn: [Text], reserved: Reserved) -> List<Text> {
 
 // A Keeper is also spoken of as "Mildred Snell" and "Mildred the Tender", and either may have been
 // given. Keepers of one name share its stand-in, and so keep their regnal numbers.
-fn name_keepers(
-  history: History,
-  drawn: [Person],
-  houses: [Text],
-  reserved: Reserved,
-) -> List<Person> {
+fn name_keepers(history: History, drawn: [Person], houses: [Text], given: Given) -> List<Person> {
   awarded = epithets.award(history)
   var endings = Map<Text, List<Text>>()
   for at, own in drawn {
@@ -221,7 +123,7 @@ fn name_keepers(
       spares = if own.is_woman { spare_women } else { spare_men }
       called[own.name] = first_free(own.name, spares, name => {
         not called.values().has(name)
-          and not endings[own.name].any(ending => reserved.has("{name}{ending}"))
+          and not endings[own.name].any(ending => given.clashes_with("{name}{ending}"))
       })
     }
 
@@ -277,12 +179,12 @@ fn surname(edit families: Pool) -> Text {
 fn numbered(name: Str, edit taken: Set<Text>) -> Text {
   (stem, first) = regnal_parts(name)
   var full = "{name}", number = first
-  while taken.has(unicode.name_key(full)) {
+  while taken.has(likeness.key(full)) {
     number += 1
     full = "{stem} {words.roman(number)}"
   }
 
-  taken.add(unicode.name_key(full))
+  taken.add(likeness.key(full))
   full
 }
 
@@ -318,10 +220,10 @@ fn Pool.retire(edit self) -> Text {
 
 // Puts a spare in the place of each name that has been given.
 fn Pool.replace(edit self, given: [Text], spares: Str) {
-  keys = Set.of(given.map(name => unicode.name_key(name)))
-  var free = spares.words().filter(spare => not keys.has(unicode.name_key(spare)))
+  keys = Set.of(given.map(name => likeness.key(name)))
+  var free = spares.words().filter(spare => not keys.has(likeness.key(spare)))
   for edit name in @names {
-    if keys.has(unicode.name_key(name)) {
+    if keys.has(likeness.key(name)) {
       name = free.pop() else panic("there's a spare for each first hen")
     }
   }
@@ -329,8 +231,10 @@ fn Pool.replace(edit self, given: [Text], spares: Str) {
 
 // Puts a spare in the place of the child's name, which no bird may have with any numeral.
 fn Pool.leave_to_child(edit self, child: Str, given: [Text], spares: Str) {
-  at = @names.find_where(name => bare_key(name) == bare_key(child)) else return
-  in_use = Set.of((@names + given).map(name => bare_key(name)))
-  @names[at] = spares.words().list().last_where(spare => not in_use.has(bare_key(spare)))
+  at = @names.find_where(name => likeness.clash(name, child)) else return
+  in_use = @names + given
+  @names[at] = spares.words()
+      .list()
+      .last_where(spare => not in_use.any(name => likeness.clash(name, spare)))
     else panic("there's a spare for each first hen, and one for the child")
 }

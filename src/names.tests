@@ -2,7 +2,7 @@ test "every bird has a name of its own, even if the given names look like the pr
   seed: Int,
 ) {
   given: List<Text> = ["Agnes", "agnes II", "Horace"]
-  names = Names.new(History.new(seed), seed, given)
+  names = Names.new(History.new(seed), seed, Given.new(given))
   expect names.birds[..3] == given
   expect Set.of(names.birds.map(name => name.lower_ascii())).size == names.birds.size
 }
@@ -14,14 +14,14 @@ test "a first hen's name passes to her eldest daughter" (seed: Int) {
     bird.sex == :hen and bird.egg is some(egg) and book.eggs[egg].dam == BirdId(0)
   })
 
-  expect Names.new(history, seed, ["Mabel"]).birds.find("Mabel II") == eldest
+  expect Names.new(history, seed, Given.new(["Mabel"])).birds.find("Mabel II") == eldest
 }
 
 test "it goes on from eldest daughter to eldest daughter, and to no other bird" (seed: Int) {
   history = History.new(seed)
   book = history.book
   given: List<Text> = ["Alpha", "Beta", "Gamma", "Delta", "Epsilon", "Zeta"]
-  names = Names.new(history, seed, given)
+  names = Names.new(history, seed, Given.new(given))
   for founder, name in given {
     var heiress: Int? = founder, generations = 0
     while heiress is some(hen) {
@@ -56,7 +56,7 @@ test "an heiress has the next number after her mother's that no elder bird has" 
   var rng = random.new(seed)
   given = rng.sample(dynasties, 6)
   history = History.new(seed)
-  birds = Names.new(history, seed, given.map(dynasty => dynasty.0)).birds
+  birds = Names.new(history, seed, Given.new(given.map(dynasty => dynasty.0))).birds
   for founder, (name, stem, first) in given {
     expect birds[founder] == name
 
@@ -83,8 +83,8 @@ test "names of one word don't change any bird's regnal number" (seed: Int) {
   candidates = "Mabel Dot Gusty Zoë {hen_names} {cock_names}".words().map(name => "{name}")
   given = rng.sample(candidates, rng.between(1, 6))
   history = History.new(seed)
-  expect regnal_numbers(Names.new(history, seed, given))
-    == regnal_numbers(Names.new(history, seed, []))
+  expect regnal_numbers(Names.new(history, seed, Given.new(given)))
+    == regnal_numbers(Names.new(history, seed, Given.new()))
 }
 
 fn regnal_numbers(names: Names) -> List<Text> {
@@ -101,9 +101,9 @@ test "the spare names don't run out, even if some of them are given" {
     .map(name => "{name}")
 
   history = History.new(1)
-  names = Names.new(history, 1, given)
+  names = Names.new(history, 1, Given.new(given))
   expect names.birds[..6] == given
-  expect regnal_numbers(names) == regnal_numbers(Names.new(history, 1, []))
+  expect regnal_numbers(names) == regnal_numbers(Names.new(history, 1, Given.new()))
 }
 
 test "there's still a spare for the bird who'd have the child's name" {
@@ -116,10 +116,10 @@ test "there's still a spare for the bird who'd have the child's name" {
 
   given = hens.words().map(name => "{name}")
   history = History.new(1)
-  names = Names.new(history, 1, given, child)
+  names = Names.new(history, 1, Given.new(given, child))
   expect names.birds[..6] == given and names.child("Tib") == child
   expect names.find_bird(child) is none
-  expect regnal_numbers(names) == regnal_numbers(Names.new(history, 1, []))
+  expect regnal_numbers(names) == regnal_numbers(Names.new(history, 1, Given.new()))
 }
 
 test "the stand-ins don't run out, even if some of them are given" {
@@ -132,7 +132,7 @@ test "the stand-ins don't run out, even if some of them are given" {
 
   count = each(1..=6)
   given = (own.words().list()[..count] + spares.words().list()[..6 - count]).map(name => "{name}")
-  names = Names.new(History.new(5820), 5820, given)
+  names = Names.new(History.new(5820), 5820, Given.new(given))
   people = names.keepers.map(keeper => keeper.name) + names.houses + [names.child("Tib")]
   expect not people.any(name => given.has(name))
   expect Set.of(people).size == people.size
@@ -140,7 +140,7 @@ test "the stand-ins don't run out, even if some of them are given" {
 
 test "nor when the child has a seventh name of the same kind" {
   history = History.new(5820)
-  plain = Names.new(history, 5820, [])
+  plain = Names.new(history, 5820, Given.new())
   (own, spares) = each(
     (plain.keepers.filter(keeper => keeper.is_woman).map(keeper => keeper.name), spare_women),
     (plain.keepers.filter(keeper => not keeper.is_woman).map(keeper => keeper.name), spare_men),
@@ -150,31 +150,8 @@ test "nor when the child has a seventh name of the same kind" {
   count = each(1..=min(own.size, 7))
   var given = own[..count] + spares.words().map(name => "{name}")[..7 - count]
   child = given.remove(each(0, 6))
-  names = Names.new(history, 5820, given, child)
+  names = Names.new(history, 5820, Given.new(given, child))
   people = names.keepers.map(keeper => keeper.name) + names.houses
   expect not people.any(name => given.has(name) or name == child)
   expect Set.of(people).size == people.size
 }
-
-test "a name may have six words and 60 code points, however it's spaced or encoded" {
-  word_count = each(1, 6, 7)
-  length = each(13, 60, 61)
-  letter = each("a", "é", "雨", "🐔", "\u{301}")
-  gap = each(" ", "   ", "\u{a0}")
-  parts = List.filled(word_count - 1, "x") + ["x" + letter.repeat(length - 2 * word_count + 1)]
-  name = "{gap}{parts.join(gap)}{gap}"
-  if word_count <= 6 and length <= 60 {
-    expect checked(["Dot", name]) == ["Dot", parts.join(" ")]
-    expect checked_child(name) == parts.join(" ")
-  } else {
-    expect checked(["Dot", name]) fails FlawedName { bearer: :hen, flaw: :too_long }
-    expect checked_child(name) fails FlawedName { bearer: :child, flaw: :too_long }
-  }
-}
-
-expect checked(["  Old   Meg "]) == ["Old Meg"]
-expect checked(["a", "b", "c", "d", "e", "f"]).size == 6
-expect checked(["a", "b", "c", "d", "e", "f", "g"]) fails :too_many
-expect checked([" "]) fails FlawedName { bearer: :hen, flaw: :blank }
-expect checked(["a\u{1b}[2J"]) fails FlawedName { bearer: :hen, flaw: :unprintable }
-expect checked(["Zoë", "ZOË "]) fails :repeated

@@ -1,6 +1,5 @@
 // What the birds are called, and that a listener can tell every bird from every person.
 import random
-import /src/names { BadNames }
 import /src/register { BirdId }
 import /src/words
 import ./reader { Annals, Valley, says }
@@ -109,7 +108,11 @@ test "the child's name is refused if a hen was given it, and is otherwise hers" 
   hens = rng.sample(candidates, rng.between(1, 6))
   wanted = candidates[rng.below(candidates.size)]
   child = disguised(wanted, edit rng)
-  annals = Annals.new(seed, hens.map(name => disguised(name, edit rng)), child) catch BadNames(_) {
+  annals = Annals.new(
+    seed,
+    hens.map(name => disguised(name, edit rng)),
+    child,
+  ) catch :shared_by_child {
     expect hens.has(wanted)
     return
   }

@@ -5,6 +5,7 @@ import /src/biography
 import /src/chronicle
 import /src/history { History }
 import /src/names { Names }
+import /src/names/given { Given }
 import /src/register { BirdId, Storm }
 import /src/telling/story { Story }
 
@@ -48,7 +49,7 @@ pub fn Annals.new(seed: Int, hens: [Text] = [], child: Str? = none) -> Annals {
   printed = chronicle.write(Story.new(seed, hens, child))
   sections = printed.split_text("\n\n\n")
   Annals {
-    names: Names.new(history, seed, hens, child),
+    names: Names.new(history, seed, Given.new(hens, child)),
     history,
     text: flattened(printed),
     prologue: flattened(sections[0]),

@@ -1,6 +1,7 @@
 // What the chronicler works from.
 import /src/history { History }
 import /src/names { Names, Person }
+import /src/names/given { Given }
 import /src/register { BirdId, Storm }
 import /src/weather { Weather }
 import /src/words
@@ -12,8 +13,9 @@ pub data Story { seed: Int, history: History, names: Names }
 
 // All that the user chooses about a valley comes in here. It fails if a name is refused.
 pub fn Story.new(seed: Int, hens: [Text] = [], child: Str? = none) -> Story uses nothing {
+  given = Given.new(hens, child)
   played = History.new(seed)
-  Story { seed, names: Names.new(played, seed, hens, child), history: played }
+  Story { seed, names: Names.new(played, seed, given), history: played }
 }
 
 pub fn Story.bird(self, id: BirdId) -> Str { @names.bird(id) }
