@@ -86,10 +86,7 @@ test "whoever would share a hen's name is renamed, and nobody else is" (seed: In
   annals = Annals.new(seed, given)
   for at, name in given { expect annals.bird(BirdId(at)) == name }
 
-  birds = List.filled_by(annals.history.book.birds.size, at => {
-    annals.bird(BirdId(at)).cut(' ').0.lower_ascii()
-  })
-
+  birds = annals.names.birds.map(name => name.cut(' ').0.lower_ascii())
   called = people(annals)
   for at, name in called {
     expect not birds.has(name.lower_ascii())
@@ -129,14 +126,14 @@ test "birds who would share the child's name are renamed, and nothing else chang
   var rng = random.new(seed)
   hens: List<Text> = ["Agnes", "Horace", "Euphemia II"]
   plain = Annals.new(seed, hens, "Amelia")
-  own = bird_names(plain)
+  own = plain.names.birds
   candidates =
     own.map(name => "{name.cut(' ').0}").filter(stem => not hens.any(hen => hen.starts_with(stem)))
   borrowed = candidates[rng.below(candidates.size)]
   disguise = Disguise.all[rng.below(Disguise.all.size)]
   child = disguise.of_name(borrowed)
   annals = Annals.new(seed, hens, child)
-  called = bird_names(annals)
+  called = annals.names.birds
   if not says(plain.text, "Amelia") {
     expect annals.text == plain.text and called == own
     return
@@ -174,12 +171,12 @@ test "a word of mixed case makes another name, so nobody is renamed" (seed: Int,
   word = mixed_case(letters, edit rng)
   plain = Annals.new(seed, ["Mabel", "Dot"], "Amelia")
   own = people(plain)
-  birds = bird_names(plain)
+  birds = plain.names.birds
   hen = "{own[rng.below(own.size)]} {word}"
   for stem in ["Mabel", birds[rng.below(birds.size)]] {
     child = "{stem} {word}"
     annals = Annals.new(seed, ["Mabel", hen], child)
-    expect bird_names(annals) == birds.map(name => name.replace("Dot", hen))
+    expect annals.names.birds == birds.map(name => name.replace("Dot", hen))
     expect annals.names.keepers == plain.names.keepers and annals.names.houses == plain.names.houses
     expect says(annals.text, "{child}, aged six,") == says(plain.text, "Amelia, aged six,")
   }
@@ -187,7 +184,7 @@ test "a word of mixed case makes another name, so nobody is renamed" (seed: Int,
 
 test "a life calls such a bird what the chronicle does" {
   valley = Valley.new(1, ["Mabel"], "Peg")
-  life = valley.lives[bird_names(Annals.new(1, ["Mabel"])).find("Peg") else panic("no Peg")]
+  life = valley.lives[Annals.new(1, ["Mabel"]).names.birds.find("Peg") else panic("no Peg")]
   expect says(valley.annals.text, "Peg, aged six,") and says(valley.annals.text, "Fenella")
   expect life.name == "Fenella" and says(life.works, "She brought down Wystan.")
   expect not valley.lives.any(
@@ -259,10 +256,6 @@ test "they give way to the child just as they would to a hen" (seed: Int) {
   hens = rng.sample(stand_ins, rng.between(0, 5))
   as_hen = if says(plain.text, "aged six,") { hens + [name] } else { hens }
   expect rulers(Annals.new(seed, hens, name)) == rulers(Annals.new(seed, as_hen))
-}
-
-fn bird_names(annals: Annals) -> List<Text> {
-  List.filled_by(annals.history.book.birds.size, at => "{annals.bird(BirdId(at))}")
 }
 
 test "a hen can't share a Keeper's full name or title either" (seed: Int) {

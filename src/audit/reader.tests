@@ -94,7 +94,7 @@ pub data Valley { annals: Annals, lives: List<Life> }
 
 pub fn Valley.new(seed: Int, hens: [Text] = [], child: Str? = none) -> Valley {
   annals = Annals.new(seed, hens, child)
-  names = List.filled_by(annals.history.book.birds.size, at => "{annals.bird(BirdId(at))}")
+  names = annals.names.birds
   var lives = List<Life>()
   for at, section in biography.write(Story.new(seed, hens, child), names).split_text("\n\n\n") {
     [heading, birth, works, posterity] = section.split_text("\n\n").map(block => flattened(block))

@@ -1,5 +1,6 @@
 // How the snow was lost, and how it came back if it did.
 import /src/history { History }
+import /src/names/people
 import /src/register { Register, Storm }
 import /src/words
 import ./passage { Passage }
@@ -15,8 +16,7 @@ pub fn passages(story: Story, edit voice: Voice) -> List<Passage> {
   lost = snows.first_where(storm => storm.occasion == :child) else return []
 
   // A name is drawn even if the user has chosen one, so that the voice words the rest as before.
-  child =
-    story.names.child(voice.phrase("child", ["Tib", "Wenna", "Posy", "Linnet", "Emmot", "Annis"]))
+  child = story.names.child(voice.phrase("child", people.children))
   var told: List<Passage> = [
     Passage {
       year: lost.year,

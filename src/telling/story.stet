@@ -1,7 +1,8 @@
 // What the chronicler works from.
 import /src/history { History }
-import /src/names { Names, Person }
+import /src/names { Names }
 import /src/names/given { Given }
+import /src/names/people { Person }
 import /src/register { BirdId, Storm }
 import /src/weather { Weather }
 import /src/words

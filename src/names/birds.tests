@@ -1,3 +1,7 @@
+import /src/history { History }
+import /src/names { Names }
+import /src/words
+
 test "every bird has a name of its own, even if the given names look like the program's" (
   seed: Int,
 ) {
@@ -17,7 +21,9 @@ test "a first hen's name passes to her eldest daughter" (seed: Int) {
   expect Names.new(history, seed, Given.new(["Mabel"])).birds.find("Mabel II") == eldest
 }
 
-test "it goes on from eldest daughter to eldest daughter, and to no other bird" (seed: Int) {
+test "a first hen's name goes on from eldest daughter to eldest daughter, and to no other bird" (
+  seed: Int,
+) {
   history = History.new(seed)
   book = history.book
   given: List<Text> = ["Alpha", "Beta", "Gamma", "Delta", "Epsilon", "Zeta"]
@@ -120,38 +126,4 @@ test "there's still a spare for the bird who'd have the child's name" {
   expect names.birds[..6] == given and names.child("Tib") == child
   expect names.find_bird(child) is none
   expect regnal_numbers(names) == regnal_numbers(Names.new(history, 1, Given.new()))
-}
-
-test "the stand-ins don't run out, even if some of them are given" {
-  (own, spares) = each(
-    (women, spare_women),
-    (men, spare_men),
-    (surnames, spare_surnames),
-    ("Tib Wenna Posy Linnet Emmot Annis", spare_children),
-  )
-
-  count = each(1..=6)
-  given = (own.words().list()[..count] + spares.words().list()[..6 - count]).map(name => "{name}")
-  names = Names.new(History.new(5820), 5820, Given.new(given))
-  people = names.keepers.map(keeper => keeper.name) + names.houses + [names.child("Tib")]
-  expect not people.any(name => given.has(name))
-  expect Set.of(people).size == people.size
-}
-
-test "nor when the child has a seventh name of the same kind" {
-  history = History.new(5820)
-  plain = Names.new(history, 5820, Given.new())
-  (own, spares) = each(
-    (plain.keepers.filter(keeper => keeper.is_woman).map(keeper => keeper.name), spare_women),
-    (plain.keepers.filter(keeper => not keeper.is_woman).map(keeper => keeper.name), spare_men),
-    (plain.houses, spare_surnames),
-  )
-
-  count = each(1..=min(own.size, 7))
-  var given = own[..count] + spares.words().map(name => "{name}")[..7 - count]
-  child = given.remove(each(0, 6))
-  names = Names.new(history, 5820, Given.new(given, child))
-  people = names.keepers.map(keeper => keeper.name) + names.houses
-  expect not people.any(name => given.has(name) or name == child)
-  expect Set.of(people).size == people.size
 }
