@@ -211,23 +211,21 @@ pub fn Register.shelved(self, is_wanted: fn(Egg) -> Bool) -> List<EggId> {
   found
 }
 
-// Whether an egg of this weather was waiting on the shelf when that year ended.
-pub fn Register.had_left(self, weather: Weather, year: Int) -> Bool {
-  @eggs.any(egg => egg.weather == weather and egg.laid <= year and @outlasted(egg, year))
-}
-
-// Whether one was on the shelf at any time in these years, however briefly.
-pub fn Register.had_during(self, weather: Weather, first: Int, last: Int) -> Bool {
+// Whether any egg of this weather was laid by the end of one year, and wasn't spent before the
+// start of another.
+pub fn Register.had_egg(self, weather: Weather, laid_by: Int, unspent_before: Int) -> Bool {
   claim result == any at, egg in @eggs {
     egg.weather == weather
-      and egg.laid <= last
-      and (every storm in @storms { Int(storm.egg) != at or storm.year >= first })
+      and egg.laid <= laid_by
+      and (every storm in @storms { Int(storm.egg) != at or storm.year >= unspent_before })
       and every bird in @birds {
-        if bird.egg is some(id) and Int(id) == at { bird.born >= first }
+        if bird.egg is some(id) and Int(id) == at { bird.born >= unspent_before }
       }
   }
 
-  @eggs.any(egg => egg.weather == weather and egg.laid <= last and @outlasted(egg, first - 1))
+  @eggs.any(
+    egg => egg.weather == weather and egg.laid <= laid_by and @outlasted(egg, unspent_before - 1)
+  )
 }
 
 // Whether an egg was still unspent when that year ended.

@@ -149,7 +149,8 @@ fn shortage(story: Story, year: Int, need: Need, edit voice: Voice) -> Cause {
     if bird.born != year { continue }
     staked = bird.egg else continue
     weather = book.eggs[staked].weather
-    if need.is_well_met_by(weather) and not book.had_left(weather, year) {
+    if need.is_well_met_by(weather)
+        and not book.had_egg(weather, laid_by: year, unspent_before: year + 1) {
       prize = if bird.sex == :cock {
         "It was a cockerel."
       } else if not book.eggs.any(egg => egg.dam == id) {

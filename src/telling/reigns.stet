@@ -1,6 +1,7 @@
 // How each Keeper is styled, comes to office and leaves it.
 import /src/epithets
 import /src/history { History, Reign }
+import /src/keeper { Temper }
 import /src/page { Block }
 import /src/weather { Weather }
 import ./story { Story, neighbours }
@@ -61,27 +62,32 @@ pub fn accession(story: Story, at: Int, edit voice: Voice) -> Text {
   "{arrival} {character(story.history, reign, "The {house}s", edit voice)}"
 }
 
-const hoardable: List<Weather> = [:thunder, :gale, :hail]
-
-// The first of those that was on the shelf under any Keeper of this house.
+// The rough weather that was on the shelf under any Keeper of this house. Thunder comes first,
+// being what a cautious house breeds for.
 fn hoard(history: History, house: Int) -> Weather? {
-  hoardable.first_where(weather => history.reigns.any(reign => {
-    reign.house == house and history.book.had_during(weather, reign.first, reign.last)
+  rough =
+    Weather.all.filter(weather => weather.is_rough()).sorted_by(weather => weather != :thunder)
+  rough.first_where(weather => history.reigns.any(reign => {
+    reign.house == house
+      and history.book.had_egg(weather, laid_by: reign.last, unspent_before: reign.first)
   }))
 }
 
 fn character(history: History, reign: Reign, family: Str, edit voice: Voice) -> Text {
-  voice.remark(reign.temper.name, match reign.temper {
-    :cautious => if hoard(history, reign.house)?.noun is some(kept) {
-      [
-        "{family} were a cautious house, and put all {kept} by on a high shelf, in case.",
-        "{family} held that {kept} was capital, and should never be spent. They had a shelf put up.",
-        "{family} saved string, candle ends and {kept}.",
-      ]
-    } else {
-      // Saying nothing still uses up a wording, so that it doesn't alter what's said of the others.
-      ["", "", ""]
-    }
+  kept = if reign.temper.hoards { hoard(history, reign.house) } else { none }
+  remark = voice.remark(reign.temper.name, characters(reign.temper, family, kept?.noun else ""))
+
+  // A house with nothing to hoard has still used up a wording, so no later house is given it.
+  if reign.temper.hoards and kept is none { "" } else { remark }
+}
+
+fn characters(temper: Temper, family: Str, kept: Str) -> List<Text> {
+  match temper {
+    :cautious => [
+      "{family} were a cautious house, and put all {kept} by on a high shelf, in case.",
+      "{family} held that {kept} was capital, and should never be spent. They had a shelf put up.",
+      "{family} saved string, candle ends and {kept}.",
+    ]
     :curious => [
       "{family} could not see two kinds of weather without wishing to introduce them.",
       "{family} were people of ideas, from which the valley has not yet recovered.",
@@ -97,7 +103,7 @@ fn character(history: History, reign: Reign, family: Str, edit voice: Voice) -> 
       "{family} could refuse nothing to a child or a speckled hen.",
       "{family} governed by affection, a method since discredited.",
     ]
-  })
+  }
 }
 
 pub fn ending(story: Story, at: Int, edit voice: Voice) -> Text {
