@@ -5,6 +5,7 @@ import ./telling/breeds
 import ./telling/calamities
 import ./telling/editor
 import ./telling/frame
+import ./telling/order
 import ./telling/passage { Passage }
 import ./telling/reigns
 import ./telling/snow
@@ -21,7 +22,8 @@ pub fn write_within(story: Story, budget: Int) -> Text uses nothing {
   var voice = Voice.new(story.seed)
 
   // Breeds come first, so that they have the titles that `breeds.all` gives them in a life.
-  // Calamities come last, since they may blame a storm that another passage has described.
+  // Calamities are worded last, since they may blame a storm that another passage has described.
+  // This is also the order in which the editor breaks ties, but not the order of telling.
   passages = breeds.passages(story, edit voice)
     + snow.passages(story, edit voice)
     + anecdotes.passages(story)
@@ -31,7 +33,7 @@ pub fn write_within(story: Story, budget: Int) -> Text uses nothing {
   // sentence can't be measured beforehand. If it doesn't fit, the editor has to try again.
   var room = budget - page.word_count(assemble(story, [], none, voice))
   loop {
-    printed = editor.abridge(passages, room)
+    printed = order.arranged(story.history.book, editor.abridge(passages, room))
     blocks = assemble(story, printed, snow.untold_turn(story, printed), copy voice)
     if page.word_count(blocks) <= budget or room <= 0 { return page.render(blocks) }
     room -= 1
@@ -39,13 +41,12 @@ pub fn write_within(story: Story, budget: Int) -> Text uses nothing {
 }
 
 // This has its own copy of the voice, so that the frame is worded as it was when it was measured.
-fn assemble(story: Story, passages: [Passage], snow_turn: Text?, take voice: Voice) -> List<Block> {
-  in_order = snow.with_losses_delayed(story.history.book, passages.sorted_by(entry => entry.year))
+fn assemble(story: Story, printed: [Passage], snow_turn: Text?, take voice: Voice) -> List<Block> {
   var blocks = frame.prologue(story, edit voice)
   for at, heading in reigns.headings(story) {
     blocks.push(heading)
     blocks.push(:paragraph(reigns.accession(story, at, edit voice)))
-    blocks += passage.dated(in_order.filter(entry => story.history.reigns[at].includes(entry.year)))
+    blocks += passage.dated(printed.filter(entry => story.history.reigns[at].includes(entry.year)))
     blocks.push(:paragraph(reigns.ending(story, at, edit voice)))
   }
 

@@ -23,7 +23,7 @@ fn last_founder(story: Story) -> Passage? {
   text = "died {story.bird(last)}, the last of the first hens, having given the state "
     + "{words.counted(eggs_laid(book, last), "egg")} of "
     + "{book.birds[last].traits.weather().noun} and never a civil look."
-  Passage { year: deaths[last], importance: :notable, text, eggs: [] }
+  Passage { year: deaths[last], subject: :last_founder, importance: :notable, text, eggs: [] }
 }
 
 fn best_gamble(story: Story) -> Passage? {
@@ -52,7 +52,7 @@ fn best_gamble(story: Story) -> Passage? {
     "the Keeper went without an egg of {book.eggs[try hen.egg].weather.noun}, and hatched from it "
       + "{story.bird(best)}, who repaid it with {words.number(eggs_laid(book, best))} of "
       + "{weather.noun}. {moral}"
-  Passage { year: hen.born, importance: :notable, text, eggs: [try hen.egg] }
+  Passage { year: hen.born, subject: :best_gamble, importance: :notable, text, eggs: [try hen.egg] }
 }
 
 fn oldest_egg(story: Story) -> Passage? {
@@ -76,7 +76,7 @@ fn oldest_egg(story: Story) -> Passage? {
   text = "an egg of {book.eggs[try bird.egg].weather.noun} was hatched after "
     + "{words.counted(years, "year")} "
     + "at the back of the shelf. Out came {story.bird(id)}, {verdict}."
-  Passage { year: bird.born, importance: :minor, text, eggs: [try bird.egg] }
+  Passage { year: bird.born, subject: :oldest_egg, importance: :minor, text, eggs: [try bird.egg] }
 }
 
 // At most one for each reign, and never the same ceremony or weather twice. Rare weather comes
@@ -101,7 +101,14 @@ fn ceremonies(story: Story) -> List<Passage> {
       seen.add(storm.weather)
       text = "an egg of {storm.weather.noun} was cracked {purpose(ceremony)}. {sight} "
         + "{upshot(ceremony, storm.weather.harm > 0)}"
-      told.push(Passage { year: storm.year, importance: :notable, text, eggs: [storm.egg] })
+      told.push(Passage {
+        year: storm.year,
+        subject: :ceremony,
+        importance: :notable,
+        text,
+        eggs: [storm.egg],
+      })
+
       break
     }
   }

@@ -46,6 +46,7 @@ fn announce(story: Story, edit voice: Voice) -> List<Breed> {
     if disproved_by is some(storm) {
       told.push(Passage {
         year: storm.year,
+        subject: :breed,
         importance: :great,
         text: disgrace(storm, title, promise, edit voice),
         eggs: [storm.egg],
@@ -57,6 +58,7 @@ fn announce(story: Story, edit voice: Voice) -> List<Breed> {
     egg = hen.egg else panic("no founder is of a new breed")
     told.push(Passage {
       year: hen.born,
+      subject: :breed,
       importance: :essential,
       text: birth(story, id, book.eggs[egg], edit voice),
       eggs: [egg],

@@ -21,7 +21,13 @@ pub fn passages(story: Story, edit voice: Voice) -> List<Passage> {
       is_famine = story.history.outcome_in(year).is_famine
       if not fallen.is_empty() {
         text = bump(story, year, fallen, edit voice)
-        told.push(Passage { year, importance: :great, text, eggs: eggs_of(fallen) })
+        told.push(Passage {
+          year,
+          subject: :calamity,
+          importance: :great,
+          text,
+          eggs: eggs_of(fallen),
+        })
       } else if year == reign.last and reign.ending == :overthrown {
         told.push(famine(story, year, :great, edit voice))
       } else if is_famine
@@ -97,7 +103,13 @@ fn famine(story: Story, year: Int, importance: Importance, edit voice: Voice) ->
 
   blight = story.history.outcome_in(year).harvest.blight else panic("every famine has a blight")
   Cause { text, eggs } = cause(story, year, blight, edit voice)
-  Passage { year, importance, text: "{text} {ruin(blight, edit voice)} {hunger}", eggs }
+  Passage {
+    year,
+    subject: :calamity,
+    importance,
+    text: "{text} {ruin(blight, edit voice)} {hunger}",
+    eggs,
+  }
 }
 
 fn ruin(blight: Blight, edit voice: Voice) -> Text {

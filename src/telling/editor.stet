@@ -32,9 +32,9 @@ pub fn abridge(passages: [Passage], room: Int) -> List<Passage> {
 }
 
 test "the least important go first, and the essential never do" {
-  minor = Passage { year: 1, importance: :minor, text: "it drizzled.", eggs: [] }
-  essential = Passage { year: 2, importance: :essential, text: "it snowed.", eggs: [] }
-  great = Passage { year: 3, importance: :great, text: "it thundered.", eggs: [] }
+  minor = Passage { year: 1, subject: :breed, importance: :minor, text: "it drizzled.", eggs: [] }
+  essential = Passage { ..minor, year: 2, importance: :essential, text: "it snowed." }
+  great = Passage { ..minor, year: 3, importance: :great, text: "it thundered." }
   all = [minor, essential, great]
 
   expect abridge(all, 18) == [minor, essential, great]

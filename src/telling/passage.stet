@@ -5,16 +5,25 @@ import /src/words
 // When there isn't room for everything, the later of these are left out first.
 pub type Importance = essential | great | notable | minor
 
-pub type SnowTurn = lost | found
+// The entries of one year are told in this order, except that order.stet may delay a loss.
+pub type Subject =
+  | breed
+  | snow_lost
+  | snow_found
+  | last_founder
+  | best_gamble
+  | oldest_egg
+  | ceremony
+  | calamity
 
 // One dated entry. Its text follows a date such as "In 45", and `after` follows its paragraph.
 pub data Passage {
   year: Int,
+  subject: Subject,
   importance: Importance,
   text: Text,
   eggs: List<EggId>,  // Those whose cracking or hatching it tells of.
   after: List<Block> = [],
-  snow_turn: SnowTurn? = none,  // If it tells of the snow's loss or return.
 }
 
 // Lays out passages that are in order of year.

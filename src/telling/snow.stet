@@ -1,7 +1,7 @@
 // How the snow was lost, and how it came back if it did.
 import /src/history { History }
 import /src/names/people
-import /src/register { Register, Storm }
+import /src/register { BirdId, Register, Storm }
 import /src/words
 import ./passage { Passage }
 import ./pedigree
@@ -20,20 +20,20 @@ pub fn passages(story: Story, edit voice: Voice) -> List<Passage> {
   var told: List<Passage> = [
     Passage {
       year: lost.year,
+      subject: :snow_lost,
       importance: :essential,
       text: loss(story, lost, child, edit voice),
       eggs: [lost.egg],
-      snow_turn: :lost,
     },
   ]
 
   found = first_snow_after(story.history, lost.year) else return told
   told.push(Passage {
     year: found.year,
+    subject: :snow_found,
     importance: :essential,
     text: recovery(story, lost, found, child, edit voice),
     eggs: [found.egg],
-    snow_turn: :found,
   })
 
   if snows.first_where(storm => storm.year > found.year and storm.occasion == :child)
@@ -42,36 +42,14 @@ pub fn passages(story: Story, edit voice: Voice) -> List<Passage> {
       + "the same page twice."
     told.push(Passage {
       year: again.year,
+      subject: :snow_lost,
       importance: :great,
       text,
       eggs: [again.egg],
-      snow_turn: :lost,
     })
   }
 
   told
-}
-
-// The child's egg is the last only once the year's other snow eggs are gone, so this moves a loss
-// down past any entry that tells of one. The entries must be in order of year.
-pub fn with_losses_delayed(book: Register, entries: [Passage]) -> List<Passage> {
-  claim result.size == entries.size and every entry in entries { result.has(entry) }
-
-  var ordered: List<Passage> = copy entries
-  for at, loss in entries {
-    if loss.snow_turn != :lost { continue }
-    last = entries.find_last_where(entry => {
-      entry.year == loss.year
-        and entry.eggs.any(egg => book.eggs[egg].weather == :snow and not loss.eggs.has(egg))
-    }) else continue
-
-    if last > at {
-      moved = ordered.remove(at)
-      ordered.insert(last, moved)
-    }
-  }
-
-  ordered
 }
 
 fn first_snow_after(history: History, year: Int) -> Storm? {
@@ -157,14 +135,22 @@ fn witness(child: Str, age: Int, snow: Storm) -> Text {
   }
 }
 
-// If the snow's prospects differ from the last word on it among the `printed` passages, this is a
-// sentence that dates the change.
+// Where more snow could come from, at the end of the chronicle.
+type Source = hen(BirdId) | shelf
+
+fn source_of_snow(history: History) -> Source? {
+  book = history.book
+  if history.flock.living(book, bird => bird.lays(:snow)).first() is some(hen) { return :hen(hen) }
+  if book.shelved(egg => egg.weather == :snow).is_empty() { none } else { :shelf }
+}
+
+// If the snow's prospects differ from the last word on it among the `printed` passages, which are
+// in order, this is a sentence that dates the change.
 pub fn untold_turn(story: Story, printed: [Passage]) -> Text? {
   book = story.history.book
-  has_snow = not story.history.flock.living(book, bird => bird.lays(:snow)).is_empty()
-    or not book.shelved(egg => egg.weather == :snow).is_empty()
-  last_word = printed.last_where(entry => entry.snow_turn is not none)
-  if last_word is some(entry) and entry.snow_turn == :lost {
+  has_snow = source_of_snow(story.history) is not none
+  last_word = printed.last_where(entry => entry.subject is :snow_lost | :snow_found)
+  if last_word is some(entry) and entry.subject == :snow_lost {
     if not has_snow { return none }
     year = first_snow_hen_after(book, entry.year) else panic("a loss leaves no hen and no egg")
     return "Snow came back into the flock in {year}."
@@ -201,21 +187,14 @@ fn last_snow(history: History) -> Int? {
 
 // Where the snow stands at the end of the chronicle.
 pub fn prospects(story: Story) -> Text {
-  book = story.history.book
-  flock = story.history.flock
-  if flock.living(book, bird => bird.lays(:snow)).first() is some(hen) {
-    return "{story.bird(hen)} lays snow, and I am civil to her."
+  speckled = story.history.flock.living(story.history.book, bird => bird.traits.is_speckled()).size
+  match source_of_snow(story.history) {
+    some(:hen(hen)) => "{story.bird(hen)} lays snow, and I am civil to her."
+    some(:shelf) => "There is snow on the shelf, and a child has been asking about it."
+    none if speckled == 0 =>
+      "There is no snow, and not a speckled bird left. I had expected to be more pleased."
+    none =>
+      "There is no snow. The yard contains {words.counted(speckled, "speckled bird")}, to which I "
+        + "attach no importance."
   }
-
-  if not book.shelved(egg => egg.weather == :snow).is_empty() {
-    return "There is snow on the shelf, and a child has been asking about it."
-  }
-
-  speckled = flock.living(book, bird => bird.traits.is_speckled()).size
-  if speckled == 0 {
-    return "There is no snow, and not a speckled bird left. I had expected to be more pleased."
-  }
-
-  "There is no snow. The yard contains {words.counted(speckled, "speckled bird")}, to which I "
-    + "attach no importance."
 }
