@@ -1,7 +1,6 @@
 // Puts together the lives of the birds that were asked for.
 import ./page
 import ./telling/blame
-import ./telling/breeds
 import ./telling/life
 import ./telling/story { Story }
 
@@ -12,7 +11,6 @@ pub fn write(story: Story, wanted: [Text]) -> Text uses nothing {
   if not unknown.is_empty() { fail UnknownBirds { names: unknown } }
 
   birds = wanted.filter_map(name => story.names.find_bird(name))
-  new_breeds = breeds.all(story)
   culprits = blame.culprits(story.history)
-  page.render(birds.flat_map(bird => life.tell(story, new_breeds, culprits, bird)))
+  page.render(birds.flat_map(bird => life.tell(story, culprits, bird)))
 }

@@ -1,10 +1,10 @@
 // Puts the chronicle together, with a chapter for each reign.
 import ./page { Block }
 import ./telling/anecdotes
-import ./telling/breeds
 import ./telling/calamities
 import ./telling/editor
 import ./telling/frame
+import ./telling/notices
 import ./telling/order
 import ./telling/passage { Passage }
 import ./telling/reigns
@@ -19,12 +19,11 @@ pub fn write(story: Story) -> Text uses nothing { write_within(story, word_budge
 
 // Only tests choose another budget, to see what's kept in a tight one or what's cut from the usual.
 pub fn write_within(story: Story, budget: Int) -> Text uses nothing {
-  var voice = Voice.new(story.seed)
+  var voice = copy story.voice
 
-  // Breeds come first, so that they have the titles that `breeds.all` gives them in a life.
   // Calamities are worded last, since they may blame a storm that another passage has described.
   // This is also the order in which the editor breaks ties, but not the order of telling.
-  passages = breeds.passages(story, edit voice)
+  passages = notices.passages(story)
     + snow.passages(story, edit voice)
     + anecdotes.passages(story)
     + calamities.passages(story, edit voice)

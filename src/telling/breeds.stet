@@ -1,71 +1,25 @@
-// New breeds: the notice that announces each, and what became of its promise.
+// The facts about each new breed: who founded it, what was promised of it, and whether that held.
 import random
-import /src/page { Block }
-import /src/register { BirdId, Egg, Register, Storm }
+import /src/register { BirdId, Register, Storm }
 import /src/weather { Weather }
-import ./catalogue { Entry, Promise }
-import ./passage { Passage }
-import ./story { Story, neighbours }
-import ./voice { Voice }
+import ./catalogue { Promise }
 
-pub data Breed {
-  weather: Weather,
-  first_hen: BirdId,
-  title: Text,
-  disproved_by: Storm?,
-  passages: List<Passage>,
-}
+pub data Breed { weather: Weather, first_hen: BirdId, promise: Promise, verdict: Verdict }
 
-// Each new breed, with the title that it has in the chronicle. The titles are the voice's choice,
-// so this relies on the breeds being the first thing that the chronicle's voice tells.
-pub fn all(story: Story) -> List<Breed> {
-  var voice = Voice.new(story.seed)
-  announce(story, edit voice)
-}
+// A promise is undecided if it was never tried, or was broken only where nobody could see.
+pub type Verdict = disproved(Storm) | held | undecided
 
-pub fn passages(story: Story, edit voice: Voice) -> List<Passage> {
-  announce(story, edit voice).flat_map(breed => breed.passages)
-}
-
-fn announce(story: Story, edit voice: Voice) -> List<Breed> {
-  book = story.history.book
-  var rng = random.stream(story.seed, 3), seen = Set<Weather>(), breeds = List<Breed>()
-  var promised = List<Promise>()
+// The breeds that no founder belongs to, in the order that they arose.
+pub fn all(book: Register, seed: Int) -> List<Breed> {
+  var rng = random.stream(seed, 3), seen = Set<Weather>(), breeds = List<Breed>()
   for id: BirdId, hen in book.birds {
     weather = hen.traits.weather()
     if hen.sex != :hen or seen.has(weather) { continue }
     seen.add(weather)
-    entry = catalogue.entry(weather) else continue
+    if hen.egg is none { continue }
 
-    promise = choose_promise(book, weather, promised, edit rng)
-    promised.push(promise)
-    title = voice.phrase("{weather.name} title", entry.titles)
-    var after: List<Block> = [notice(weather, title, entry, promise, edit voice)]
-    var told = List<Passage>()
-    disproved_by = disproof(book, weather, promise)
-    if disproved_by is some(storm) {
-      told.push(Passage {
-        year: storm.year,
-        subject: :breed,
-        importance: :great,
-        text: disgrace(storm, title, promise, edit voice),
-        eggs: [storm.egg],
-      })
-    } else if has_held(book, weather, promise) {
-      after += vindication(edit voice)
-    }
-
-    egg = hen.egg else panic("no founder is of a new breed")
-    told.push(Passage {
-      year: hen.born,
-      subject: :breed,
-      importance: :essential,
-      text: birth(story, id, book.eggs[egg], edit voice),
-      eggs: [egg],
-      after,
-    })
-
-    breeds.push(Breed { weather, first_hen: id, title, disproved_by, passages: told })
+    promise = choose_promise(book, weather, breeds, edit rng)
+    breeds.push(Breed { weather, first_hen: id, promise, verdict: judge(book, weather, promise) })
   }
 
   breeds
@@ -76,47 +30,20 @@ fn announce(story: Story, edit voice: Voice) -> List<Breed> {
 fn choose_promise(
   book: Register,
   weather: Weather,
-  promised: [Promise],
+  earlier: [Breed],
   edit rng: random.Rng,
 ) -> Promise {
   rng.sample(Promise.all, Promise.all.size).min_by(promise => {
-    times = promised.count(earlier => earlier == promise)
+    times = earlier.count(breed => breed.promise == promise)
     is_safe =
       not book.birds.any(bird => bird.lays(weather) and bird.traits.habit == promise.broken_by)
     (times >= 2, is_safe, times)
   }) else panic("there are promises to choose from")
 }
 
-fn birth(story: Story, id: BirdId, egg: Egg, edit voice: Voice) -> Text {
-  hen = story.history.book.birds[id]
-  name = story.bird(id)
-  hers = "the {hen.traits.from_dam.name} of {story.bird(egg.dam)}"
-  his = "the {hen.traits.from_sire.name} of {story.bird(egg.sire)}"
-  voice.phrase("birth", [
-    "there was hatched {name}, in whom {hers} was crossed with {his}.",
-    "{hers} and {his} were united in the person of {name}.",
-    "the Keeper spared an egg of {egg.weather.noun}, and got {name}, heiress to {hers} and {his}.",
-    "{name} came forth, bearing {hers} and {his}, and the seedsman was sent for.",
-    "the bells were rung for {name}, who joined {hers} to {his}.",
-  ])
-}
-
-fn notice(
-  weather: Weather,
-  title: Str,
-  entry: Entry,
-  promise: Promise,
-  edit voice: Voice,
-) -> Block {
-  :notice(
-    ["THE {title.upper_ascii()}"],
-    [
-      "Lays {weather.noun}. {voice.phrase("{weather.name} boast", entry.boasts)}",
-      "HABIT: {promise.word}. "
-        + "{voice.remark("{promise.name} flourish", catalogue.flourishes(promise))}",
-      "TO USE: {voice.phrase("{weather.name} directions", entry.directions)}",
-    ],
-  )
+fn judge(book: Register, weather: Weather, promise: Promise) -> Verdict {
+  if disproof(book, weather, promise) is some(storm) { return :disproved(storm) }
+  if has_held(book, weather, promise) { :held } else { :undecided }
 }
 
 // A brittle egg has kept well enough if it lasted until something else cracked it.
@@ -158,56 +85,4 @@ fn has_held(book: Register, weather: Weather, promise: Promise) -> Bool {
 
   trials = book.storms.filter(storm => storm.weather == weather)
   not trials.is_empty() and not trials.any(storm => breaks(storm, promise))
-}
-
-fn disgrace(storm: Storm, title: Str, promise: Promise, edit voice: Voice) -> Text {
-  voice.note_described(storm)
-  weather = "the {storm.weather.noun} of the {title}"
-  deed = voice.phrase("{promise.name} broken", match promise {
-    :punctual => [
-      "{weather}, cracked in April, arrived in November and offered no explanation.",
-      "{weather} missed the harvest altogether, and came during the carols.",
-      "the valley stood a week in its best clothes awaiting {weather}. It came at Christmas.",
-    ]
-    :gentle => [
-      "{weather} took the door off the church.",
-      "{weather} knocked down a bullock, and waited for it to get up.",
-      "it took six men to get {weather} off the sexton.",
-    ]
-    :keeping => [
-      "{weather} went off on the shelf, untouched, at four in the morning.",
-      "{weather} broke out of its shell on being looked at.",
-      "somebody coughed in the next room, and released {weather}.",
-    ]
-    :loyal => [
-      "{weather} went straight over the hill to {neighbours}, where it was not appreciated.",
-      "{weather} was last seen on the coast road.",
-      "{weather} followed a pedlar out of the valley.",
-    ]
-    :outdoor => [
-      "{weather} ignored the fields and settled in the Keeper's bedroom.",
-      "{weather} attended evensong.",
-      "{weather} got into the dairy, and could not be coaxed out.",
-    ]
-  })
-
-  comment = voice.remark("seedsman", [
-    "The seedsman blamed the soil.",
-    "I have it before me.",
-    "The seedsman was not at home.",
-    "No money was returned.",
-    "It has since been reprinted, unaltered.",
-  ])
-
-  "{deed} \"{promise.word},\" says the notice. {comment}"
-}
-
-fn vindication(edit voice: Voice) -> List<Block> {
-  text = voice.remark("vindication", [
-    "The promise has held to this day, and the seedsman cannot account for it.",
-    "I have searched the rolls for a breach of this promise, and resent the time.",
-    "Its habit proved to be as stated. There was an inquiry.",
-  ])
-
-  if text.is_empty() { [] } else { [:paragraph(text)] }
 }

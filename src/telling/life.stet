@@ -3,16 +3,15 @@ import /src/page { Block }
 import /src/register { Bird, BirdId, Sex, Storm }
 import /src/weather { Strain }
 import /src/words
-import ./breeds { Breed }
 import ./clutch { Lot }
 import ./pedigree
 import ./story { Story }
 
-pub fn tell(story: Story, new_breeds: [Breed], culprits: [Storm], id: BirdId) -> List<Block> {
+pub fn tell(story: Story, culprits: [Storm], id: BirdId) -> List<Block> {
   [
     :heading(["THE LIFE OF", story.bird(id)]),
     :paragraph(birth(story, id)),
-    :paragraph("{eggs(story, id)} {breeding(story, new_breeds, id)} {guilt(story, culprits, id)}"),
+    :paragraph("{eggs(story, id)} {breeding(story, id)} {guilt(story, culprits, id)}"),
     :paragraph("{death(story, id)} {posterity(story, id)} {verdict(story.history.book.birds[id])}"),
   ]
 }
@@ -51,12 +50,12 @@ fn eggs(story: Story, id: BirdId) -> Text {
   if total == 0 { "{opening}." } else { "{opening}{kind}: {words.listed(fates)}." }
 }
 
-fn breeding(story: Story, new_breeds: [Breed], id: BirdId) -> Text {
+fn breeding(story: Story, id: BirdId) -> Text {
   book = story.history.book
-  breed = new_breeds.first_where(one => book.birds[id].lays(one.weather)) else return ""
-  founding = if breed.first_hen == id { ", and she founded it" } else { "" }
-  var text = "Her breed is the {breed.title}{founding}."
-  if breed.disproved_by is some(storm) and book.eggs[storm.egg].dam == id {
+  notice = story.notices.first_where(one => book.birds[id].lays(one.breed.weather)) else return ""
+  founding = if notice.breed.first_hen == id { ", and she founded it" } else { "" }
+  var text = "Her breed is the {notice.title}{founding}."
+  if notice.breed.verdict is :disproved(storm) and book.eggs[storm.egg].dam == id {
     text.add(" Her egg broke its promise in {storm.year}.")
   }
 

@@ -6,17 +6,29 @@ import /src/names/people { Person }
 import /src/register { BirdId, Storm }
 import /src/weather { Weather }
 import /src/words
+import ./breeds
+import ./notices { Notice }
+import ./voice { Voice }
 
 // The next village, which gets its weather from the sky and the blame for most things.
 pub const neighbours = "Nether Sopping"
 
-pub data Story { seed: Int, history: History, names: Names }
+pub data Story {
+  seed: Int,
+  history: History,
+  names: Names,
+  notices: List<Notice>,  // One for each new breed.
+  voice: Voice,           // It has worded the notices, and the chronicle carries on from there.
+}
 
 // All that the user chooses about a valley comes in here. It fails if a name is refused.
 pub fn Story.new(seed: Int, hens: [Text] = [], child: Str? = none) -> Story uses nothing {
   given = Given.new(hens, child)
   played = History.new(seed)
-  Story { seed, names: Names.new(played, seed, given), history: played }
+  names = Names.new(played, seed, given)
+  var voice = Voice.new(seed)
+  notices = breeds.all(played.book, seed).map(breed => Notice.draw(breed, edit voice))
+  Story { seed, history: played, names, notices, voice }
 }
 
 pub fn Story.bird(self, id: BirdId) -> Str { @names.bird(id) }

@@ -14,17 +14,26 @@ pub fn Voice.new(seed: Int) -> Voice { Voice { rng: random.stream(seed, 2) } }
 
 // For a joke. Once every wording has been used, it returns `otherwise`.
 pub fn Voice.remark(edit self, topic: Str, wordings: [Text], otherwise: Str = "") -> Text {
-  if not @unused.has(topic) {
-    @unused[topic] = @rng.sample(List.filled_by(wordings.size, at => at), wordings.size)
-  }
-
-  if @unused[topic].pop() is some(at) { wordings[at] } else { otherwise }
+  if @next_unused(topic, wordings.size) is some(at) { wordings[at] } else { otherwise }
 }
 
 // For what has to be said. It repeats a wording only when it has used them all.
 pub fn Voice.phrase(edit self, topic: Str, wordings: [Text]) -> Text {
+  wordings[@pick(topic, wordings.size)]
+}
+
+// Which of `count` wordings `phrase` would use, for one that's to be written out later.
+pub fn Voice.pick(edit self, topic: Str, count: Int) -> Int {
   if @unused.get(topic) is some([]) { _ = @unused.swap_remove(topic) }
-  @remark(topic, wordings)
+  @next_unused(topic, count) else panic("every topic has a wording")
+}
+
+fn Voice.next_unused(edit self, topic: Str, count: Int) -> Int? {
+  if not @unused.has(topic) {
+    @unused[topic] = @rng.sample(List.filled_by(count, at => at), count)
+  }
+
+  @unused[topic].pop()
 }
 
 // A passage has said what became of this storm, so later ones mustn't make up something else.

@@ -1,9 +1,8 @@
-import /src/page
+import /src/weather { Weather }
 
 test "a notice is contradicted only by a storm of its own breed, in a later year" (seed: Int) {
   told = Story.new(seed, [])
-  var speaker = Voice.new(seed)
-  all = passages(told, edit speaker)
+  all = passages(told)
   for verdict in all.filter(entry => entry.text.contains("says the notice")) {
     promise = Promise.all.first_where(one => verdict.text.contains("\"{one.word},\""))
       else panic("no promise")
@@ -24,13 +23,7 @@ test "a notice is contradicted only by a storm of its own breed, in a later year
 }
 
 test "promises are often disproved, but not always" {
-  all = List
-    .filled_by(30, seed => {
-      var speaker = Voice.new(seed)
-      passages(Story.new(seed, []), edit speaker)
-    })
-    .join([])
-
+  all = List.filled_by(30, seed => passages(Story.new(seed))).join([])
   notices = all.count(entry => entry.importance == :essential)
   expect notices / 3 < all.size - notices < notices
 }
