@@ -1,32 +1,5 @@
-// These tests read the finished text, and check it against the history.
+// The chronicle as a whole: its length and its wording. What it says is checked in audit/.
 import ./audit/reader { Annals, flattened }
-import ./history { History }
-import ./weather { Weather }
-import ./words
-
-test "each new breed has one notice, and no other breed has any" (seed: Int) {
-  birds = History.new(seed).book.birds
-  text = write(Story.new(seed))
-  for weather in Weather.all {
-    is_new = birds.first_where(bird => bird.lays(weather)) is some(first) and first.born > 0
-    expect text.count("|  Lays {weather.noun}.") == if is_new { 1 } else { 0 }
-  }
-}
-
-test "every reign and every overthrow is told" (seed: Int) {
-  all_reigns = History.new(seed).reigns
-  text = flattened(write(Story.new(seed)))
-  for reign in all_reigns {
-    expect text.contains(
-      if reign.first == reign.last {
-        "Keeper in {reign.first} "
-      } else {
-        "Keeper from {reign.first} to {reign.last} "
-      }
-    )
-    expect text.contains("In the famine of {reign.last} ") == (reign.ending == :overthrown)
-  }
-}
 
 test "it's short enough to read aloud, and fits the page" (seed: Int) {
   text = write(Story.new(seed))
@@ -116,16 +89,6 @@ test "the jokes that are most in demand are told only once" (seed: Int) {
 
 // This was the least eventful of 20,000 valleys.
 expect 800 <= flattened(write(Story.new(6954))).words().count() < 1000
-
-test "the reckoning accounts for every egg" (seed: Int) {
-  eggs = History.new(seed).book.eggs
-  cracked = words.number(eggs.count(egg => egg.fate is :cracked(_)))
-  hatched = words.number(eggs.count(egg => egg.fate is :hatched(_)))
-  waiting = words.counted(eggs.count(egg => egg.fate is :shelved), "egg")
-  text = flattened(write(Story.new(seed)))
-  expect text.contains("there were laid {words.number(eggs.size)} eggs")
-  expect text.contains("of which {cracked} were cracked and {hatched} hatched, leaving {waiting}")
-}
 
 const mildreds_annals: [u8] = embed "golden/18-mildred.txt"
 const annals_with_no_hoard: [u8] = embed "golden/2382.txt"

@@ -6,6 +6,10 @@ import ./reader { Annals, Entry, Kind, says, says_any }
 
 test "each anecdote happened as it's told" (seed: Int) { audit(Annals.new(seed)) }
 
+test "each anecdote happened as it's told, even if it's cut for length" (seed: Int) {
+  audit(Annals.uncut(seed))
+}
+
 test "so did the unusual ones" {
   (seed, phrase) = each((64, "Nobody had asked her to"), (19, "I have her portrait"))
   audit(Annals.saying(seed, phrase))

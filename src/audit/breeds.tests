@@ -5,6 +5,16 @@ import ./reader { Annals, Entry, says, says_any }
 
 test "each new breed is told as the record has it" (seed: Int) { audit(Annals.new(seed)) }
 
+test "each disproof is told as the record has it, even if it's cut for length" (seed: Int) {
+  audit(Annals.uncut(seed))
+}
+
+test "promises are often disproved, but not always" {
+  entries = List.filled_by(30, seed => Annals.uncut(seed).entries()).join([])
+  notices = entries.count(entry => entry.kind() == :birth)
+  expect notices / 3 < entries.count(entry => entry.kind() == :disproof) < notices
+}
+
 test "a promise isn't said to have held if it was broken in a falling hoard" {
   audit(Annals.new(each(10, 60, 77, 97)))
 }
@@ -166,7 +176,7 @@ fn audit_promise(annals: Annals, weather: Weather, birth: Entry, reports: [Entry
   expect reports.size <= 1
   for report in reports {
     title = birth.notice.cut_text(" Lays ").0
-    expect report.year == seen?.year
+    expect report.year == seen?.year and report.year > birth.year
     expect report.text.upper_ascii().contains("{weather.noun.upper_ascii()} OF {title}")
     expect says(report.text, "\"{pledge.word},\" says the notice.")
     expect says_any(report.text, pledge.deeds)

@@ -9,6 +9,10 @@ test "famines and fallen hoards are told as the record has them" (seed: Int) {
   audit(Annals.new(seed))
 }
 
+test "every overthrow has a calamity, and each is true even if it's cut for length" (seed: Int) {
+  audit(Annals.uncut(seed))
+}
+
 test "so are the unusual ones" {
   (seed, phrase) = each(
     (116, "The granary stood"),
@@ -111,6 +115,9 @@ fn audit_famine(annals: Annals, entry: Entry) {
   [blight] = Blight.all.filter(one => says_any(entry.text, signs_of_blight(one)))
     else panic("the barley fails in exactly one way")
   expect annals.history.outcomes[entry.year - 1].harvest.blight == blight
+  if says(entry.text, "cockerel") {
+    expect annals.history.book.birds.any(bird => bird.born == entry.year and bird.sex == :cock)
+  }
 
   felt = annals.storms_in(entry.year).filter(storm => signs_of_lapse(storm.habit).is_empty())
   match blight {

@@ -42,14 +42,24 @@ pub data Annals {
   prologue: Text,
   chapters: List<Chapter>,
   reckoning: Text,
+  is_uncut: Bool = false,
 }
 
 pub fn Annals.new(seed: Int, hens: [Text] = [], child: Str? = none) -> Annals {
+  read_annals(chronicle.write(Story.new(seed, hens, child)), seed, Given.new(hens, child))
+}
+
+// A chronicle with room for every entry, including those that are usually cut for length.
+pub fn Annals.uncut(seed: Int) -> Annals {
+  printed = chronicle.write_within(Story.new(seed), budget: 1_000_000)
+  Annals { ..read_annals(printed, seed, Given.new()), is_uncut: true }
+}
+
+fn read_annals(printed: Str, seed: Int, given: Given) -> Annals {
   history = History.new(seed)
-  printed = chronicle.write(Story.new(seed, hens, child))
   sections = printed.split_text("\n\n\n")
   Annals {
-    names: Names.new(history, seed, Given.new(hens, child)),
+    names: Names.new(history, seed, given),
     history,
     text: flattened(printed),
     prologue: flattened(sections[0]),
@@ -70,7 +80,7 @@ pub fn Annals.entries(self) -> List<Entry> { @chapters.flat_map(chapter => chapt
 
 // Passages are left out only to keep within 2,000 words. No passage has 100, and the editor may
 // allow up to 100 too many for the dates, so a chronicle that's shorter than this is whole.
-pub fn Annals.may_be_abridged(self) -> Bool { @text.words().count() >= 1800 }
+pub fn Annals.may_be_abridged(self) -> Bool { not @is_uncut and @text.words().count() >= 1800 }
 
 pub fn Annals.bird(self, id: BirdId) -> Str { @names.bird(id) }
 
@@ -176,3 +186,4 @@ expect not says("of Agnes II, who", "of Agnes") and not says("of Agnes III", "of
 expect read_entry("In the year 3 it hailed.", none) == Entry { year: 3, text: "it hailed." }
 expect read_entry("Two years later it hailed.", 40) == Entry { year: 42, text: "it hailed." }
 expect read_entry("Its habit proved to be as stated.", 40) is none
+expect Annals.uncut(12270).entries().size > Annals.new(12270).entries().size

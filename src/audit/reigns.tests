@@ -195,6 +195,7 @@ fn audit_ending(annals: Annals, at: Int, text: Str) {
     :died | :died_without_heir => "{keeper.name} died in {reign.last}"
   })
 
+  expect annals.text.contains("In the famine of {reign.last} ") == (reign.ending == :overthrown)
   expect says(text, "There was no heir") == (reign.ending == :died_without_heir)
   expect not says(text, if keeper.is_woman { " he" } else { " she" })
   if says_any(text, ["Nobody had starved", "bread every year"]) { expect was_fed(annals, reign) }
