@@ -42,6 +42,22 @@ test "the storms alone account for every harvest, famine and overthrow" (seed: I
   }
 }
 
+test "the egg that pleases a child really is the last" (seed: Int) {
+  history = History.new(seed)
+  book = history.book
+  for spent in book.storms.filter(storm => storm.occasion == :child) {
+    expect spent.weather == :snow
+    for egg in book.eggs.filter(egg => egg.weather == :snow and egg.laid <= spent.year) {
+      expect history.deaths[egg.dam] < spent.year
+      expect match egg.fate {
+        :shelved => false
+        :cracked(storm) => book.storms[storm].year <= spent.year
+        :hatched(bird) => book.birds[bird].born <= spent.year
+      }
+    }
+  }
+}
+
 fn has_snow_returned(history: History) -> Bool {
   storms = history.book.storms
   lost = storms.find_where(storm => storm.occasion == :child) else return false

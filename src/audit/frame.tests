@@ -29,6 +29,16 @@ test "each account of the snow's prospects is true" {
   audit(Annals.saying(seed, phrase))
 }
 
+test "the reckoning dates a turn of the snow that no entry tells" {
+  (seed, reckoning) = each(
+    (52, "of famine. Snow came back into the flock in 288. Edna II lays snow,"),
+    (8, "of famine. Snow came back into the flock in 248. There is snow on the shelf,"),
+    (1077, "of famine. The last snow fell in 82. There is no snow,"),
+  )
+
+  expect says(Annals.new(seed).reckoning, reckoning)
+}
+
 test "the reckoning follows on from whichever word on the snow was the last" {
   (seed, last_word): (Int, Kind?) = each(
     (6, none),

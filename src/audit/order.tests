@@ -23,6 +23,23 @@ test "nor when its famine speaks of snow" {
   audit(Annals.new(each(655, 10360, 3169, 12023, 2134, 1568, 6605, 34987)))
 }
 
+test "another snow egg of the same year is told before the last is cracked" {
+  (seed, earlier, loss) = each(
+    (119, "In 47 an egg of snow was hatched", "gone down. That same year there was one snow egg"),
+    (20006, "Two years later the Keeper went without", "attention. That same year there was one"),
+    (1332, "In 259 the fields were given two eggs of snow", "a body. That same year there was one"),
+    (34987, "In 78 the snow of Edna,", "in a new way. That same year there was one snow egg"),
+    (327, "In 197 an egg of snow was hatched", "an earlier age. That same year the last snow egg"),
+  )
+
+  text = Annals.new(seed).text
+  expect says(text, earlier) and says(text, loss)
+}
+
+test "a famine that speaks only of the child's own egg follows the loss" {
+  expect says(Annals.new(57).text, "the same page twice. That same year the fields were given")
+}
+
 // The year of a loss also hatched a very old snow egg, or had a famine and other snow.
 fn has_crowded_loss(history: History) -> Bool {
   book = history.book

@@ -8,10 +8,6 @@ test "the snow is lost and found as the record has it" (seed: Int) { audit(Annal
 
 test "so it is when the snow misbehaves, or the child is very old" {
   (seed, phrase) = each(
-    (20, "it snowed, some months late"),
-    (66, "it snowed, in the scullery"),
-    (180, "it snowed, on Nether Sopping"),
-    (57, "went off by itself"),
     (100, "Some was carried to the grave"),
     (658, "who was ninety-six"),
     (387, "after ninety-one years it snowed"),
@@ -25,31 +21,34 @@ test "so it is when the snow misbehaves, or the child is very old" {
   audit(Annals.saying(seed, phrase))
 }
 
-test "the reckoning dates a turn of the snow that no entry tells" {
-  (seed, reckoning) = each(
-    (52, "of famine. Snow came back into the flock in 288. Edna II lays snow,"),
-    (8, "of famine. Snow came back into the flock in 248. There is snow on the shelf,"),
-    (1077, "of famine. The last snow fell in 82. There is no snow,"),
+test "the first snow after the loss is its return, even if it misbehaves" {
+  (seed, year, telling) = each(
+    (20, 242, "was opened, and after eighty-eight years it snowed, some months late."),
+    (66, 133, "it snowed, in the scullery."),
+    (180, 155, "it snowed, on Nether Sopping."),
+    (57, 91, "went off by itself, and after"),
   )
 
-  expect says(Annals.new(seed).reckoning, reckoning)
+  annals = Annals.new(seed)
+  [back] = returns_in(annals) else panic("the snow comes back once")
+  expect back.year == year and back.text.contains(telling)
+  audit(annals)
 }
 
-test "another snow egg of the same year is told before the last is cracked" {
-  (seed, earlier, loss) = each(
-    (119, "In 47 an egg of snow was hatched", "gone down. That same year there was one snow egg"),
-    (20006, "Two years later the Keeper went without", "attention. That same year there was one"),
-    (1332, "In 259 the fields were given two eggs of snow", "a body. That same year there was one"),
-    (34987, "In 78 the snow of Edna,", "in a new way. That same year there was one snow egg"),
-    (327, "In 197 an egg of snow was hatched", "an earlier age. That same year the last snow egg"),
-  )
-
-  text = Annals.new(seed).text
-  expect says(text, earlier) and says(text, loss)
+test "the snow's return is traced to the hen that the user named" {
+  hens: List<Text> = ["A", "B", "C", "D", "E", "Blanche"]
+  returns = List.filled_by(10, seed => returns_in(Annals.new(seed, hens))).join([])
+  expect not returns.is_empty()
+  expect returns.all(entry => entry.text.contains("of Blanche, who laid the first snow"))
 }
 
-test "a famine that speaks only of the child's own egg follows the loss" {
-  expect says(Annals.new(57).text, "the same page twice. That same year the fields were given")
+// Both of Horace's parents were speckled, but his mother gave him her gale.
+test "the pedigree follows the parent who passed the snow on" {
+  expect returns_in(Annals.new(58))[0].text.contains("daughter of Horace, son of Xerxes,")
+}
+
+fn returns_in(annals: Annals) -> List<Entry> {
+  annals.entries().filter(entry => entry.kind() == :snow_found)
 }
 
 const first_snow_hen = BirdId(5)
@@ -57,7 +56,7 @@ const first_snow_hen = BirdId(5)
 fn audit(annals: Annals) {
   entries = annals.entries()
   losses = entries.filter(entry => entry.kind() == :snow_lost)
-  returns = entries.filter(entry => entry.kind() == :snow_found)
+  returns = returns_in(annals)
   relapses = entries.filter(entry => entry.kind() == :snow_lost_again)
 
   // The last egg, and all the snow that there has been since.
