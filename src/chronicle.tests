@@ -1,5 +1,5 @@
 // The chronicle as a whole: its length and its wording. What it says is checked in audit/.
-import ./audit/reader { Annals, flattened }
+import ./audit/reader { Annals, flattened, wordy_hens }
 
 test "it's short enough to read aloud, and fits the page" (seed: Int) {
   text = write(Story.new(seed))
@@ -10,7 +10,7 @@ test "it's short enough to read aloud, and fits the page" (seed: Int) {
 type NameLength = Int where 1 <= it <= 8  // In words.
 
 test "names of any length are refused, or leave it short enough" (seed: Int, length: NameLength) {
-  hens = "A B C D E F".words().map(letter => "{letter} ".repeat(length))
+  hens = wordy_hens(length)
   if length > 6 {
     expect Story.new(seed, hens) fails :flawed(:hen, :too_long)
   } else {
@@ -21,7 +21,7 @@ test "names of any length are refused, or leave it short enough" (seed: Int, len
 
 // Of the valleys that were searched, these had the most that can't be left out.
 test "the longest names fit in the most crowded valleys" {
-  hens = "A B C D E F".words().map(letter => "{letter} ".repeat(6))
+  hens = wordy_hens()
   seed = each(12270, 2012150, 16776)
   expect flattened(write(Story.new(seed, hens))).words().count() <= 2000
   expect flattened(write(Story.new(seed, hens, "G ".repeat(6)))).words().count() <= 2000
@@ -103,12 +103,9 @@ test "a chronicle is word for word what its owner was shown" {
 test "the child's name replaces the seed's wherever she's named, and changes nothing else" (
   seed: Int,
 ) {
-  plain = flattened(write(Story.new(seed)))
-  named = flattened(write(Story.new(seed, [], "Amelia")))
-  if plain.cut_text(", aged six,") is (before, some(_)) {
-    own = before.cut_last(' ').1 else panic("the child has no name")
-    expect named == plain.replace(" {own},", " Amelia,")
-  } else {
-    expect named == plain
+  plain = Annals.new(seed)
+  expect Annals.new(seed, [], "Amelia").text == match plain.child() {
+    some(own) => plain.text.replace(" {own},", " Amelia,")
+    none => plain.text
   }
 }

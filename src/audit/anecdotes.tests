@@ -54,15 +54,8 @@ fn audit_last_founder(annals: Annals, entry: Entry) {
   )
 }
 
-// The year's one chick, and the egg that it came from.
-fn hatching_in(annals: Annals, year: Int) -> (BirdId, Egg) {
-  book = annals.history.book
-  at = book.birds.find_where(bird => bird.born == year) else panic("nothing was hatched in {year}")
-  (BirdId(at), book.eggs[book.birds[at].egg else panic("no founder was hatched")])
-}
-
 fn audit_gamble(annals: Annals, entry: Entry) {
-  (hen, egg) = hatching_in(annals, entry.year)
+  (hen, egg) = annals.hatching_in(entry.year)
   repaid = eggs_of(annals, hen)
   weather = repaid[0].weather
   expect says(entry.text, "an egg of {egg.weather.noun}, and hatched from it {annals.bird(hen)},")
@@ -73,7 +66,7 @@ fn audit_gamble(annals: Annals, entry: Entry) {
 }
 
 fn audit_old_egg(annals: Annals, entry: Entry) {
-  (bird, egg) = hatching_in(annals, entry.year)
+  (bird, egg) = annals.hatching_in(entry.year)
   wait = words.counted(entry.year - egg.laid, "year")
   expect entry.text.starts_with("an egg of {egg.weather.noun} was hatched after {wait} at")
   expect says(entry.text, "Out came {annals.bird(bird)},")

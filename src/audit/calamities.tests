@@ -115,9 +115,7 @@ fn audit_famine(annals: Annals, entry: Entry) {
   [blight] = Blight.all.filter(one => says_any(entry.text, signs_of_blight(one)))
     else panic("the barley fails in exactly one way")
   expect annals.history.outcomes[entry.year - 1].harvest.blight == blight
-  if says(entry.text, "cockerel") {
-    expect annals.history.book.birds.any(bird => bird.born == entry.year and bird.sex == :cock)
-  }
+  if says(entry.text, "cockerel") { expect annals.hatching_in(entry.year).1.chick.sex == :cock }
 
   felt = annals.storms_in(entry.year).filter(storm => signs_of_lapse(storm.habit).is_empty())
   match blight {
@@ -174,9 +172,8 @@ fn would_have_fed(annals: Annals, storm: Storm) -> Bool {
 
 fn audit_stake(annals: Annals, entry: Entry, amount: fn(Weather) -> Int) {
   book = annals.history.book
-  at = book.birds.find_where(bird => bird.born == entry.year) else panic("nothing was hatched")
-  bird = book.birds[at]
-  staked = book.eggs[bird.egg else panic("no founder was hatched")].weather
+  (chick, stake) = annals.hatching_in(entry.year)
+  staked = stake.weather
   expect amount(staked) >= 2
   expect entry.text.starts_with("{annals.keeper_in(entry.year)} staked the {staked.noun} that")
 
@@ -185,13 +182,13 @@ fn audit_stake(annals: Annals, entry: Entry, amount: fn(Weather) -> Int) {
     expect match egg.fate {
       :shelved => false
       :cracked(storm) => book.storms[storm].year <= entry.year
-      :hatched(chick) => book.birds[chick].born <= entry.year
+      :hatched(bird) => book.birds[bird].born <= entry.year
     }
   }
 
-  first_egg = book.eggs.first_where(egg => Int(egg.dam) == at)
+  first_egg = book.eggs.first_where(egg => egg.dam == chick)
   expect says(entry.text, match first_egg {
-    none if bird.sex == :cock => "It was a cockerel."
+    none if book.birds[chick].sex == :cock => "It was a cockerel."
     none => "The hen has not been known to lay."
     some(egg) if egg.weather == staked => "The hen was excellent"
     some(egg) => "The hen laid {egg.weather.noun},"

@@ -1,7 +1,7 @@
 // What the chronicle says in its opening and in its reckoning.
 import /src/register { BirdId }
 import /src/words
-import ./reader { Annals, Entry, Kind, says }
+import ./reader { Annals, Entry, Kind, says, wordy_hens }
 
 test "the opening and the reckoning agree with the record" (seed: Int) {
   annals = Annals.new(seed)
@@ -58,7 +58,7 @@ test "the reckoning follows on from whichever word on the snow was the last" {
 
 test "a loss of the snow that there was no room to print isn't the last word" {
   expect last_word_on_snow(Annals.new(12270))?.kind() == :snow_lost_again
-  annals = Annals.new(12270, "A B C D E F".words().map(letter => "{letter} ".repeat(6)))
+  annals = Annals.new(12270, wordy_hens())
   expect last_word_on_snow(annals)?.kind() == :snow_found
   audit(annals)
 }

@@ -237,7 +237,7 @@ test "no Keeper or house has the child's name or a hen's, and no other is rename
   borrowed = rng.sample(Set.of(own + stand_ins).keys(), rng.between(1, 7))
   given = borrowed.map(name => disguised(name, edit rng))
   annals = Annals.new(seed, given[1..], given[0])
-  in_use = if says(plain.text, "aged six,") { borrowed[..] } else { borrowed[1..] }
+  in_use = if plain.child() is not none { borrowed[..] } else { borrowed[1..] }
   called = rulers(annals)
   for at, name in called {
     expect not in_use.has(name) and (name != own[at]) == in_use.has(own[at])
@@ -254,7 +254,7 @@ test "they give way to the child just as they would to a hen" (seed: Int) {
   candidates = styles(plain, at) + [plain.names.keepers[at].name] + plain.names.houses
   name = disguised(candidates[rng.below(candidates.size)], edit rng)
   hens = rng.sample(stand_ins, rng.between(0, 5))
-  as_hen = if says(plain.text, "aged six,") { hens + [name] } else { hens }
+  as_hen = if plain.child() is not none { hens + [name] } else { hens }
   expect rulers(Annals.new(seed, hens, name)) == rulers(Annals.new(seed, as_hen))
 }
 
@@ -290,9 +290,6 @@ fn rulers(annals: Annals) -> List<Text> {
 // The same, with the child's.
 fn people(annals: Annals) -> List<Text> {
   var names = rulers(annals)
-  if annals.text.cut_text(", aged six,") is (before, some(_)) {
-    names.push(before.cut_last(' ').1 else panic("the child has no name"))
-  }
-
+  if annals.child() is some(child) { names.push(child) }
   names
 }

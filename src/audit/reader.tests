@@ -6,7 +6,7 @@ import /src/chronicle
 import /src/history { History }
 import /src/names { Names }
 import /src/names/given { Given }
-import /src/register { BirdId, Storm }
+import /src/register { BirdId, Egg, Storm }
 import /src/telling/story { Story }
 
 // A dated paragraph, less its date, with the notice and the verdict on it that may follow.
@@ -82,6 +82,12 @@ pub fn Annals.entries(self) -> List<Entry> { @chapters.flat_map(chapter => chapt
 // allow up to 100 too many for the dates, so a chronicle that's shorter than this is whole.
 pub fn Annals.may_be_abridged(self) -> Bool { not @is_uncut and @text.words().count() >= 1800 }
 
+// The last word of the child's name as it's printed, if the valley has a child.
+pub fn Annals.child(self) -> Str? {
+  (before, some(_)) = @text.cut_text(", aged six,") else return none
+  before.cut_last(' ').1 else panic("the child has no name")
+}
+
 pub fn Annals.bird(self, id: BirdId) -> Str { @names.bird(id) }
 
 pub fn Annals.layer(self, storm: Storm) -> Str { @bird(@history.book.eggs[storm.egg].dam) }
@@ -92,6 +98,13 @@ pub fn Annals.keeper_in(self, year: Int) -> Str {
 
 pub fn Annals.storms_in(self, year: Int) -> List<Storm> {
   @history.book.storms.filter(storm => storm.year == year)
+}
+
+// The year's one chick, and the egg that it came from.
+pub fn Annals.hatching_in(self, year: Int) -> (BirdId, Egg) {
+  book = @history.book
+  at = book.birds.find_where(bird => bird.born == year) else panic("nothing was hatched in {year}")
+  (BirdId(at), book.eggs[book.birds[at].egg else panic("no founder was hatched")])
 }
 
 pub fn Annals.is_famine(self, year: Int) -> Bool { @history.outcomes[year - 1].is_famine }
@@ -122,6 +135,11 @@ pub fn Valley.saying(seed: Int, phrase: Str) -> Valley {
   valley = Valley.new(seed)
   expect valley.lives.any(life => says("{life.works} {life.posterity}", phrase))
   valley
+}
+
+// Names for all six hens, each of this many words. Those of six leave the least room for entries.
+pub fn wordy_hens(length: Int = 6) -> List<Text> {
+  "A B C D E F".words().map(letter => "{letter} ".repeat(length))
 }
 
 // The text on one line, without the sides of its boxes.

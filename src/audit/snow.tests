@@ -68,7 +68,7 @@ fn audit(annals: Annals) {
   if losses is [loss] { audit_loss(annals, loss, since[0]) }
   if returns is [back] {
     audit_return(annals, back, since[0], since[1])
-    audit_witness(losses[0], back, since[1])
+    audit_witness(annals, losses[0], back, since[1])
   }
 
   again = since[min(2, since.size)..].filter(storm => storm.occasion == :child).first_items(1)
@@ -125,9 +125,9 @@ fn audit_pedigree(annals: Annals, hen: BirdId, pedigree: Str) {
 }
 
 // The child is the same child, and has aged with the calendar.
-fn audit_witness(loss: Entry, back: Entry, found: Storm) {
-  (before, some(_)) = loss.text.cut_text(", aged six,") else panic("no child")
-  child = before.cut_last(' ').1 else panic("no name")
+fn audit_witness(annals: Annals, loss: Entry, back: Entry, found: Storm) {
+  child = annals.child() else panic("no child")
+  expect says(loss.text, " {child}, aged six,")
   age = 6 + back.year - loss.year
   expect says(back.text, "{child}, who was {words.number(age)},") == (age <= 96)
   expect says(back.text, "the grave of {child},") == (age > 96)

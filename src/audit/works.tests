@@ -3,7 +3,7 @@ import /src/register { EggId, Sex }
 import /src/weather { Weather }
 import /src/words
 import ./breeds { first_seen_breach }
-import ./reader { Annals, Entry, Life, Valley, says }
+import ./reader { Annals, Entry, Life, Valley, says, wordy_hens }
 
 test "every bird's works are told as the record has them" (seed: Int) { audit(Valley.new(seed)) }
 
@@ -31,7 +31,7 @@ test "a promise that's broken only in a falling hoard is held against no hen" {
 }
 
 test "a broken promise counts though the chronicle had no room for it" {
-  valley = Valley.new(12270, "A B C D E F".words().map(letter => "{letter} ".repeat(6)))
+  valley = Valley.new(12270, wordy_hens())
   expect valley.lives.count(life => life.works.contains("broke its promise"))
     > valley.annals.entries().count(entry => entry.kind() == :disproof)
   audit(valley)
