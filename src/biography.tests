@@ -26,7 +26,7 @@ test "lives come in the order asked, two blank lines apart" {
 
 const six_hens: List<Text> = ["Mabel", "Dot", "Gusty", "Boudicca", "Mildew", "Blanche"]
 
-test "two first hens, one with chicks after her death" {
+test "the lives of two first hens, one with chicks after her death" {
   expect write(Story.new(1, six_hens), ["Blanche", "Mabel"]) == """
                                   THE LIFE OF
                                     Blanche
@@ -57,7 +57,7 @@ test "two first hens, one with chicks after her death" {
     """
 }
 
-test "a hen who had the same strain from both parents" {
+test "the life of a hen who had the same strain from both parents" {
   expect write(Story.new(1, six_hens), [" boudicca   iv "]) == """
                                   THE LIFE OF
                                   Boudicca IV
@@ -76,7 +76,7 @@ test "a hen who had the same strain from both parents" {
     """
 }
 
-test "a hen who brought down a Keeper, and the first cock" {
+test "the lives of a hen who brought down a Keeper, and of the first cock" {
   expect write(Story.new(1, six_hens), ["Peg", "Hannibal"]) == """
                                   THE LIFE OF
                                       Peg
@@ -116,7 +116,7 @@ test "a hen who brought down a Keeper, and the first cock" {
     """
 }
 
-test "a hen who founded a breed, broke its promise and caused three famines" {
+test "the life of a hen who founded a breed, broke its promise and caused three famines" {
   expect write(Story.new(195), ["Rhoda"]) == """
                                   THE LIFE OF
                                      Rhoda
@@ -137,7 +137,7 @@ test "a hen who founded a breed, broke its promise and caused three famines" {
     """
 }
 
-test "the living, and those with one egg or none" {
+test "the lives of living birds, and of those with one egg or none" {
   expect write(Story.new(3), ["Philippa II", "Zenobia", "Norman II"]) == """
                                   THE LIFE OF
                                   Philippa II
@@ -185,7 +185,7 @@ test "the living, and those with one egg or none" {
     """
 }
 
-test "a Keeper's stand-in, and a promise that was broken after the hen's death" {
+test "lives with a Keeper's stand-in, and a promise that was broken after the hen's death" {
   expect write(Story.new(18, ["Mildred"]), ["Mildred", "Agnes"]) == """
                                   THE LIFE OF
                                     Mildred

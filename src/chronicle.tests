@@ -1,7 +1,7 @@
 // The chronicle as a whole: its length and its wording. What it says is checked in audit/.
 import ./audit/reader { Annals, flattened, wordy_hens }
 
-test "it's short enough to read aloud, and fits the page" (seed: Int) {
+test "the chronicle is short enough to read aloud, and fits the page" (seed: Int) {
   text = write(Story.new(seed))
   expect 800 <= flattened(text).words().count() <= 2000
   expect text.lines().all(line => line.size <= 72)
@@ -9,7 +9,10 @@ test "it's short enough to read aloud, and fits the page" (seed: Int) {
 
 type NameLength = Int where 1 <= it <= 8  // In words.
 
-test "names of any length are refused, or leave it short enough" (seed: Int, length: NameLength) {
+test "names of any length are refused, or leave the chronicle short enough" (
+  seed: Int,
+  length: NameLength,
+) {
   hens = wordy_hens(length)
   if length > 6 {
     expect Story.new(seed, hens) fails :flawed(:hen, :too_long)

@@ -144,7 +144,7 @@ test "the child keeps a name that differs from a hen's by a word like Liv or Li"
   })
 }
 
-test "and a bird keeps its own" with scenarios {
+test "a bird keeps a name that differs from the child's by a word like Li or Vi" with scenarios {
   (arguments, child) =
     each(("1 --life Olive", "Olive Li"), ("1 'Mabel V' --life 'Mabel VI'", "Mabel Vi"))
   with_tool(() => {

@@ -10,7 +10,7 @@ test "each anecdote happened as it's told, even if it's cut for length" (seed: I
   audit(Annals.uncut(seed))
 }
 
-test "so did the unusual ones" {
+test "each unusual anecdote happened as it's told" {
   (seed, phrase) = each((64, "Nobody had asked her to"), (19, "I have her portrait"))
   audit(Annals.saying(seed, phrase))
 }

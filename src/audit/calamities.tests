@@ -13,7 +13,7 @@ test "every overthrow has a calamity, and each is true even if it's cut for leng
   audit(Annals.uncut(seed))
 }
 
-test "so are the unusual ones" {
+test "unusual famines and fallen hoards are told as the record has them" {
   (seed, phrase) = each(
     (116, "The granary stood"),
     (1488, "The granary stood"),
@@ -26,7 +26,7 @@ test "so are the unusual ones" {
   audit(Annals.saying(seed, phrase))
 }
 
-test "a hen who never laid isn't said to have" {
+test "a hen who never laid isn't said to have laid" {
   audit(Annals.saying(each(11, 18, 59), "The hen has not been known to lay."))
 }
 

@@ -17,18 +17,18 @@ test "a Keeper who would share a hen's name takes a stand-in" {
   }
 }
 
-test "so does a child" {
+test "a child who would share a hen's name takes a stand-in" {
   text = Annals.new(8, ["Posy"]).text
   expect says(text, "Posy laid drizzle") and says(text, "The miller's daughter Nan, aged six,")
   expect says(text, "Nan, who was thirty-four,")
 }
 
-test "even if the hens have five of her stand-ins" {
+test "the child takes her last stand-in if the hens have the other five" {
   text = Annals.new(8, ["Nan", "Bess", "Kit", "Moll", "Sukey", "Posy"]).text
   expect says(text, "The miller's daughter Tilly, aged six,")
 }
 
-test "so do a man and a house" {
+test "a man and a house who would share hens' names take stand-ins" {
   text = Annals.new(3, ["Thrupp", "Osric"]).text
   expect says(text, "Thrupp laid drizzle, Osric sunshine,") and says(text, "HUGH THE DEAF")
   expect says(text, "Bertha Arkle seized the Spoon") and says(text, "The Arkles were people")
@@ -182,7 +182,7 @@ test "a word of mixed case makes another name, so nobody is renamed" (seed: Int,
   }
 }
 
-test "a life calls such a bird what the chronicle does" {
+test "a bird who gives way to the child has one stand-in, in the chronicle and in lives" {
   valley = Valley.new(1, ["Mabel"], "Peg")
   life = valley.lives[Annals.new(1, ["Mabel"]).names.birds.find("Peg") else panic("no Peg")]
   expect says(valley.annals.text, "Peg, aged six,") and says(valley.annals.text, "Fenella")
@@ -211,7 +211,7 @@ test "a Keeper or a house gives way to the child" {
   expect says(text, phrase) and says(text, "{child}, aged six,")
 }
 
-test "and does so in a life too" {
+test "a Keeper gives way to the child in a life too" {
   olive = Valley.new(1, [], "Matilda").lives[2]
   expect olive.name == "Olive" and says(olive.posterity, "She died in 86, under Cecily.")
 }
@@ -247,7 +247,7 @@ test "no Keeper or house has the child's name or a hen's, and no other is rename
 
 const stand_ins: List<Text> = ["Cecily", "Alys", "Hugh", "Anselm", "Arkle", "Bunce"]
 
-test "they give way to the child just as they would to a hen" (seed: Int) {
+test "Keepers and houses give way to the child just as they would to a hen" (seed: Int) {
   var rng = random.new(seed)
   plain = Annals.new(seed)
   at = rng.below(plain.chapters.size)
@@ -258,7 +258,7 @@ test "they give way to the child just as they would to a hen" (seed: Int) {
   expect rulers(Annals.new(seed, hens, name)) == rulers(Annals.new(seed, as_hen))
 }
 
-test "a hen can't share a Keeper's full name or title either" (seed: Int) {
+test "a Keeper gives way to a hen who has their full name or title" (seed: Int) {
   var rng = random.new(seed)
   plain = Annals.new(seed)
   at = rng.below(plain.chapters.size)
@@ -270,7 +270,7 @@ test "a hen can't share a Keeper's full name or title either" (seed: Int) {
   for other, name in people(annals) { expect (name != own[other]) == (own[other] == own[at]) }
 }
 
-test "nor does a stand-in bring that about" {
+test "a stand-in never gives a Keeper a full name or title that a hen has" {
   text = Annals.new(18, ["Snell", "Mildred Arkle", "Cecily the Tender"]).text
   expect says(text, "Alys Arkle was elected")
 }

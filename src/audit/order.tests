@@ -7,19 +7,19 @@ test "no snow egg follows the last, and no other entry is out of place" (seed: I
   audit(Annals.new(seed))
 }
 
-test "nor in a valley that spent another snow egg in the year of a loss" (start: i32) {
+test "entries are in order when another snow egg was spent in the year of a loss" (start: i32) {
   set_time_limit(120s)
   var seed = Int(start)
   while not has_crowded_loss(History.new(seed)) { seed += 1 }
   audit(Annals.new(seed))
 }
 
-test "nor when that year has three entries" {
+test "entries are in order when the year of the snow's loss has three" {
   audit(Annals.new(each(1366, 2471, 3952, 9842, 15085, 19646, 35362)))
 }
 
 // Two of each: snow that flooded the fields, was too little, was violent, and missed them.
-test "nor when its famine speaks of snow" {
+test "entries are in order when a famine speaks of snow in the year of its loss" {
   audit(Annals.new(each(655, 10360, 3169, 12023, 2134, 1568, 6605, 34987)))
 }
 

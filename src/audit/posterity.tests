@@ -8,7 +8,7 @@ test "every bird's posterity agrees with the record and the other lives" (seed: 
   audit(Valley.new(seed))
 }
 
-test "so do the unusual ones" {
+test "an unusual posterity agrees with the record and the other lives" {
   (seed, phrase) = each(
     // Hannibal died in 80.
     (1, "Rodney in 80, Xerxes posthumously in 81,"),

@@ -6,7 +6,7 @@ import ./reader { Annals, Chapter, says, says_any }
 
 test "each chapter tells its reign as the record has it" (seed: Int) { audit(Annals.new(seed)) }
 
-test "so do the chapters of unusual reigns" {
+test "the chapter of an unusual reign tells it as the record has it" {
   (seed, phrase) = each(
     (69, "In the famine of 300"),
     (55, "Keeper in"),
@@ -34,7 +34,7 @@ test "a house with no thunder is said to hoard what it had" {
   expect says(Annals.new(seed).text, remark)
 }
 
-test "or nothing, if it had no rough weather at all" {
+test "a house with no rough weather at all is said to hoard nothing" {
   expect Annals.new(449).chapters.last()?.accession
     == "Godfrey Yarrow was elected, being everyone's third choice."
 }

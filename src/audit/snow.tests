@@ -6,7 +6,7 @@ import ./reader { Annals, Entry, says, says_any }
 
 test "the snow is lost and found as the record has it" (seed: Int) { audit(Annals.new(seed)) }
 
-test "so it is when the snow misbehaves, or the child is very old" {
+test "the snow's story is true when the snow misbehaves, or the child is very old" {
   (seed, phrase) = each(
     (100, "Some was carried to the grave"),
     (658, "who was ninety-six"),

@@ -7,7 +7,9 @@ test "a storm that misses the fields is followed to one place at most" (seed: In
 }
 
 // Late, straying and indoor weather that disproved a notice, and a snow that came back late.
-test "so is one that's also blamed for a famine" { audit(Annals.new(each(69, 224, 258, 3250))) }
+test "a storm that's also blamed for a famine is followed to one place at most" {
+  audit(Annals.new(each(69, 224, 258, 3250)))
+}
 
 // The one swelter that came indoors in 77 disproved its notice, and caused a famine.
 test "a storm that's stuck in the dairy doesn't spend the summer in the school" {

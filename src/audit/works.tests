@@ -7,7 +7,7 @@ import ./reader { Annals, Entry, Life, Valley, says, wordy_hens }
 
 test "every bird's works are told as the record has them" (seed: Int) { audit(Valley.new(seed)) }
 
-test "so are the unusual ones" {
+test "a bird's unusual works are told as the record has them" {
   (seed, phrase) = each(
     (1, "one spent on a child"),
     (1, "burst unaided"),
