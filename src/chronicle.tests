@@ -1,5 +1,5 @@
 // The chronicle as a whole: its length and its wording. What it says is checked in audit/.
-import ./audit/reader { Annals, flattened, wordy_hens }
+import ./audit/reader { flattened, wordy_hens }
 
 test "the chronicle is short enough to read aloud, and fits the page" (seed: Int) {
   text = write(Story.new(seed))
@@ -60,19 +60,6 @@ test "the sentence that dates the snow's turn doesn't overrun the budget" {
   expect text.contains("Snow came back into the flock") == text.contains("last snow egg was spent")
 }
 
-test "the hens' names change nothing but the names" (seed: Int) {
-  one = flattened(write(Story.new(seed, ["Xanthe", "Zoë"])))
-  other = flattened(write(Story.new(seed, ["Wilhelmina", "小雨"])))
-  expect one != other
-  expect one.replace("Xanthe", "Wilhelmina").replace("Zoë", "小雨") == other
-}
-
-test "naming the hens doesn't change which events are told" {
-  named = Annals.new(11, ["Mabel", "Dot", "Gusty", "Boudicca", "Mildew", "Blanche"])
-  expect named.entries().map(entry => entry.year)
-    == Annals.new(11).entries().map(entry => entry.year)
-}
-
 test "the jokes that are most in demand are told only once" (seed: Int) {
   text = flattened(write(Story.new(seed)))
   for joke in [
@@ -101,14 +88,4 @@ test "a chronicle is word for word what its owner was shown" {
   expect write(Story.new(18, ["Mildred"])) == mildreds_annals.utf8_lossy()
   expect write(Story.new(2382)) == annals_with_no_hoard.utf8_lossy()
   expect write(Story.new(1366)) == annals_with_crowded_loss.utf8_lossy()
-}
-
-test "the child's name replaces the seed's wherever she's named, and changes nothing else" (
-  seed: Int,
-) {
-  plain = Annals.new(seed)
-  expect Annals.new(seed, [], "Amelia").text == match plain.child() {
-    some(own) => plain.text.replace(" {own},", " Amelia,")
-    none => plain.text
-  }
 }

@@ -4,6 +4,93 @@ import /src/register { BirdId }
 import /src/words
 import ./reader { Annals, Valley, says }
 
+// Giving a name changes only names.
+
+test "the hens' names change nothing but the names" (seed: Int) {
+  one = Annals.new(seed, ["Xanthe", "Zoë"]).text
+  other = Annals.new(seed, ["Wilhelmina", "小雨"]).text
+  expect one != other
+  expect one.replace("Xanthe", "Wilhelmina").replace("Zoë", "小雨") == other
+}
+
+test "naming the hens doesn't change which events are told" {
+  named = Annals.new(11, ["Mabel", "Dot", "Gusty", "Boudicca", "Mildew", "Blanche"])
+  expect named.entries().map(entry => entry.year)
+    == Annals.new(11).entries().map(entry => entry.year)
+}
+
+test "the child's name replaces the seed's wherever she's named, and changes nothing else" (
+  seed: Int,
+) {
+  plain = Annals.new(seed)
+  expect Annals.new(seed, [], "Amelia").text == match plain.child() {
+    some(own) => plain.text.replace(" {own},", " Amelia,")
+    none => plain.text
+  }
+}
+
+test "the child's name is refused if a hen was given it, and is otherwise hers" (seed: Int) {
+  var rng = random.new(seed)
+  candidates: List<Text> = ["Mabel", "Old Meg", "Zoë", "Agnes", "Horace", "Tib", "Nan", "Maud"]
+  hens = rng.sample(candidates, rng.between(1, 6))
+  wanted = candidates[rng.below(candidates.size)]
+  child = disguised(wanted, edit rng)
+  annals = Annals.new(
+    seed,
+    hens.map(name => disguised(name, edit rng)),
+    child,
+  ) catch :shared_by_child {
+    expect hens.has(wanted)
+    return
+  }
+
+  for entry in annals.entries() {
+    if entry.kind() == :snow_lost { expect says(entry.text, " {child}, aged six,") }
+    if entry.kind() == :snow_found { expect says(entry.text, " {child}, who") }
+  }
+
+  expect not hens.has(wanted)
+}
+
+test "the heiress of Elizabeth II is Elizabeth III" {
+  text = Annals.new(35, ["Elizabeth II"]).text
+  expect says(text, "the bells were rung for Elizabeth III, who")
+  expect says(text, "hatched from it Elizabeth IV, who")
+}
+
+test "a name that only resembles a person's renames nobody" {
+  hen = each(
+    "Old Mildred",
+    "Mildred Mild",
+    "Mildreda",
+    "Snells",
+    "Mildred Thrupp",
+    "Mildred the Dim",
+  )
+  expect says(Annals.new(18, [hen]).text, "Mildred Snell was elected")
+}
+
+test "a word of mixed case makes another name, so nobody is renamed" (seed: Int, number: Numeral) {
+  letters = words.roman(number)
+  if letters.size == 1 { return }
+
+  var rng = random.new(seed)
+  word = mixed_case(letters, edit rng)
+  plain = Annals.new(seed, ["Mabel", "Dot"], "Amelia")
+  own = people(plain)
+  birds = plain.names.birds
+  hen = "{own[rng.below(own.size)]} {word}"
+  for stem in ["Mabel", birds[rng.below(birds.size)]] {
+    child = "{stem} {word}"
+    annals = Annals.new(seed, ["Mabel", hen], child)
+    expect annals.names.birds == birds.map(name => name.replace("Dot", hen))
+    expect annals.names.keepers == plain.names.keepers and annals.names.houses == plain.names.houses
+    expect says(annals.text, "{child}, aged six,") == says(plain.text, "Amelia, aged six,")
+  }
+}
+
+// People give way to the hens.
+
 test "a Keeper who would share a hen's name takes a stand-in" {
   text = Annals.new(18, ["Mildred"]).text
   for phrase in [
@@ -44,39 +131,6 @@ test "Keepers of one name keep their regnal numbers" {
   expect says(text, "Hugh died in 60") and says(text, "Hugh II is Keeper still")
 }
 
-test "a name that only resembles a person's renames nobody" {
-  hen = each(
-    "Old Mildred",
-    "Mildred Mild",
-    "Mildreda",
-    "Snells",
-    "Mildred Thrupp",
-    "Mildred the Dim",
-  )
-  expect says(Annals.new(18, [hen]).text, "Mildred Snell was elected")
-}
-
-test "the heiress of Elizabeth II is Elizabeth III" {
-  text = Annals.new(35, ["Elizabeth II"]).text
-  expect says(text, "the bells were rung for Elizabeth III, who")
-  expect says(text, "hatched from it Elizabeth IV, who")
-}
-
-// The ways to give a person's name to a hen without making it another name.
-type Disguise = plain | small | capitals | numeral | small_numeral | large_numeral | figures
-
-fn Disguise.of_name(self, name: Str) -> Text {
-  match self {
-    :plain => name
-    :small => name.lower_ascii()
-    :capitals => name.upper_ascii()
-    :numeral => "{name} II"
-    :small_numeral => "{name} xiv"
-    :large_numeral => "{name} MCMXL"
-    :figures => "{name} 2"
-  }
-}
-
 test "whoever would share a hen's name is renamed, and nobody else is" (seed: Int) {
   var rng = random.new(seed)
   own = people(Annals.new(seed))
@@ -95,32 +149,24 @@ test "whoever would share a hen's name is renamed, and nobody else is" (seed: In
   }
 }
 
-fn disguised(name: Str, edit rng: random.Rng) -> Text {
-  Disguise.all[rng.below(Disguise.all.size)].of_name(name)
-}
-
-test "the child's name is refused if a hen was given it, and is otherwise hers" (seed: Int) {
+test "a Keeper gives way to a hen who has their full name or title" (seed: Int) {
   var rng = random.new(seed)
-  candidates: List<Text> = ["Mabel", "Old Meg", "Zoë", "Agnes", "Horace", "Tib", "Nan", "Maud"]
-  hens = rng.sample(candidates, rng.between(1, 6))
-  wanted = candidates[rng.below(candidates.size)]
-  child = disguised(wanted, edit rng)
-  annals = Annals.new(
-    seed,
-    hens.map(name => disguised(name, edit rng)),
-    child,
-  ) catch :shared_by_child {
-    expect hens.has(wanted)
-    return
-  }
+  plain = Annals.new(seed)
+  at = rng.below(plain.chapters.size)
+  hen = styles(plain, at)[rng.below(2)]
+  annals = Annals.new(seed, [hen])
+  expect not styles(annals, at).has(hen)
 
-  for entry in annals.entries() {
-    if entry.kind() == :snow_lost { expect says(entry.text, " {child}, aged six,") }
-    if entry.kind() == :snow_found { expect says(entry.text, " {child}, who") }
-  }
-
-  expect not hens.has(wanted)
+  own = people(plain)
+  for other, name in people(annals) { expect (name != own[other]) == (own[other] == own[at]) }
 }
+
+test "a stand-in never gives a Keeper a full name or title that a hen has" {
+  text = Annals.new(18, ["Snell", "Mildred Arkle", "Cecily the Tender"]).text
+  expect says(text, "Alys Arkle was elected")
+}
+
+// Birds give way to the child.
 
 test "birds who would share the child's name are renamed, and nothing else changes" (seed: Int) {
   var rng = random.new(seed)
@@ -150,38 +196,6 @@ test "birds who would share the child's name are renamed, and nothing else chang
     == Annals.new(seed, hens, stranger).text.replace(stranger, child)
 }
 
-type Numeral = Int where 1 <= it < 4000
-
-// One letter is a capital and the rest are small, or the other way round.
-fn mixed_case(capitals: Str, edit rng: random.Rng) -> Text {
-  at = rng.below(capitals.size)
-  small = capitals.lower_ascii()
-  if rng.below(2) == 0 {
-    "{small[..at]}{capitals[at..at + 1]}{small[at + 1..]}"
-  } else {
-    "{capitals[..at]}{small[at..at + 1]}{capitals[at + 1..]}"
-  }
-}
-
-test "a word of mixed case makes another name, so nobody is renamed" (seed: Int, number: Numeral) {
-  letters = words.roman(number)
-  if letters.size == 1 { return }
-
-  var rng = random.new(seed)
-  word = mixed_case(letters, edit rng)
-  plain = Annals.new(seed, ["Mabel", "Dot"], "Amelia")
-  own = people(plain)
-  birds = plain.names.birds
-  hen = "{own[rng.below(own.size)]} {word}"
-  for stem in ["Mabel", birds[rng.below(birds.size)]] {
-    child = "{stem} {word}"
-    annals = Annals.new(seed, ["Mabel", hen], child)
-    expect annals.names.birds == birds.map(name => name.replace("Dot", hen))
-    expect annals.names.keepers == plain.names.keepers and annals.names.houses == plain.names.houses
-    expect says(annals.text, "{child}, aged six,") == says(plain.text, "Amelia, aged six,")
-  }
-}
-
 test "a bird who gives way to the child has one stand-in, in the chronicle and in lives" {
   valley = Valley.new(1, ["Mabel"], "Peg")
   life = valley.lives[Annals.new(1, ["Mabel"]).names.birds.find("Peg") else panic("no Peg")]
@@ -196,6 +210,8 @@ test "no bird gives up a name in a valley that has no child" {
   plain = Annals.new(501)
   expect Annals.new(501, [], plain.bird(BirdId(0))).text == plain.text
 }
+
+// Keepers and houses give way to the child.
 
 test "a Keeper or a house gives way to the child" {
   (seed, child, phrase) = each(
@@ -245,8 +261,6 @@ test "no Keeper or house has the child's name or a hen's, and no other is rename
   }
 }
 
-const stand_ins: List<Text> = ["Cecily", "Alys", "Hugh", "Anselm", "Arkle", "Bunce"]
-
 test "Keepers and houses give way to the child just as they would to a hen" (seed: Int) {
   var rng = random.new(seed)
   plain = Annals.new(seed)
@@ -258,21 +272,40 @@ test "Keepers and houses give way to the child just as they would to a hen" (see
   expect rulers(Annals.new(seed, hens, name)) == rulers(Annals.new(seed, as_hen))
 }
 
-test "a Keeper gives way to a hen who has their full name or title" (seed: Int) {
-  var rng = random.new(seed)
-  plain = Annals.new(seed)
-  at = rng.below(plain.chapters.size)
-  hen = styles(plain, at)[rng.below(2)]
-  annals = Annals.new(seed, [hen])
-  expect not styles(annals, at).has(hen)
+// Helpers for the tests above.
 
-  own = people(plain)
-  for other, name in people(annals) { expect (name != own[other]) == (own[other] == own[at]) }
+const stand_ins: List<Text> = ["Cecily", "Alys", "Hugh", "Anselm", "Arkle", "Bunce"]
+
+type Numeral = Int where 1 <= it < 4000
+
+// The ways to give a person's name to a hen without making it another name.
+type Disguise = plain | small | capitals | numeral | small_numeral | large_numeral | figures
+
+fn Disguise.of_name(self, name: Str) -> Text {
+  match self {
+    :plain => name
+    :small => name.lower_ascii()
+    :capitals => name.upper_ascii()
+    :numeral => "{name} II"
+    :small_numeral => "{name} xiv"
+    :large_numeral => "{name} MCMXL"
+    :figures => "{name} 2"
+  }
 }
 
-test "a stand-in never gives a Keeper a full name or title that a hen has" {
-  text = Annals.new(18, ["Snell", "Mildred Arkle", "Cecily the Tender"]).text
-  expect says(text, "Alys Arkle was elected")
+fn disguised(name: Str, edit rng: random.Rng) -> Text {
+  Disguise.all[rng.below(Disguise.all.size)].of_name(name)
+}
+
+// One letter is a capital and the rest are small, or the other way round.
+fn mixed_case(capitals: Str, edit rng: random.Rng) -> Text {
+  at = rng.below(capitals.size)
+  small = capitals.lower_ascii()
+  if rng.below(2) == 0 {
+    "{small[..at]}{capitals[at..at + 1]}{small[at + 1..]}"
+  } else {
+    "{capitals[..at]}{small[at..at + 1]}{capitals[at + 1..]}"
+  }
 }
 
 // As in "Mildred Snell" and "MILDRED THE TENDER".
